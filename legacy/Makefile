@@ -2,7 +2,7 @@
 OUT = ../tmp
 CFLAGS = -std=c99 -O2 -Wall -Wextra -pedantic
 
-all: $(OUT)/rdrpack
+all: $(OUT)/rdrpack $(OUT)/rdrunpack
 
 $(OUT)/rdr%: rdr%.c %.c checks.c rdr.h
 	mkdir -p $(OUT)

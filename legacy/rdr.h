@@ -13,6 +13,7 @@
 #define RDR_MAX_BANDS 255
 #define RDR_MAX_LENGTH 65535
 #define RDR_MAX_LEVEL 2000
+#define RDR_LOST INT16_MIN /* stands for a level that was lost to damage */
 
 struct rdr_record {
   uint32_t interval_us;
@@ -26,6 +27,9 @@ enum rdr_status { RDR_OK, RDR_INVALID, RDR_NO_MEMORY };
 
 /* After RDR_OK, the caller frees *file. */
 enum rdr_status rdr_pack(const struct rdr_record *record, uint8_t **file, size_t *size);
+
+/* After RDR_OK, the caller frees record->levels. Only a bad header is RDR_INVALID. */
+enum rdr_status rdr_unpack(const uint8_t *file, size_t size, struct rdr_record *record);
 
 unsigned rdr_crc(const uint8_t *bytes, size_t size);
 int rdr_has_odd_parity(unsigned byte);

@@ -18,3 +18,6 @@ expect_exit() {
 expect_text() {
   grep -qF -- "$2" "$1" || { echo "expected '$2' in $1, but got: $(cat "$1")"; exit 1; }
 }
+
+# zero_byte FILE OFFSET
+zero_byte() { dd if=/dev/zero of="$1" bs=1 seek="$2" count=1 conv=notrunc 2> /dev/null; }

@@ -24,3 +24,14 @@ for row in '2001' '1.5' '?' '1 2' ''; do
   expect_exit 2 ./rdrpack < bad.txt
   expect_text err 'line 3'
 done
+
+./rdrunpack < small.rdr | diff small.txt -
+
+# The second difference is byte 27. Its level and the next are lost, up to the full value.
+zero_byte small.rdr 27
+printf 'interval_us 5000\nhz 500\n-5\n-5\n?\n?\n58\n' > damaged.txt
+./rdrunpack < small.rdr | diff damaged.txt -
+
+zero_byte small.rdr 12
+expect_exit 2 ./rdrunpack < small.rdr
+expect_text err 'bad header'
