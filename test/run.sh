@@ -1,14 +1,20 @@
 #!/bin/sh
-# Tests the output and exit codes of the built program, $PROGRAM. It runs in an empty folder.
+# Tests the built program, $PROGRAM, on files from the old packer.
 set -eu
 . "$(dirname "$0")/helpers.sh"
+build_old_tools
 
-printf 'a\nb\n' > in
-printf 'a\nb\n' > expected
-expect_exit 0 "$PROGRAM" in
-diff expected out
+printf 'interval_us 5000\nhz 500 1000\n900 3\n897 0\n893 -400\n' > small.txt
+./rdrpack < small.txt > small.rdr
+expect_exit 0 "$PROGRAM" unpack small.rdr
+diff small.txt out
 
-expect_exit 2 "$PROGRAM" missing
+zero_byte small.rdr 28
+expect_exit 1 "$PROGRAM" unpack small.rdr
+./rdrunpack < small.rdr | diff - out
+expect_text err '2 levels lost'
+
+expect_exit 2 "$PROGRAM" unpack missing
 expect_text err 'no such file or folder'
 
 expect_exit 0 "$PROGRAM" --help
