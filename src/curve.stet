@@ -1,0 +1,76 @@
+// The levels of a band that survived, and the measures that are taken of them.
+import ./levels { Level }
+
+// `smoothed` is the median of the five levels around this one, which a click or a dropout of one or
+// two levels doesn't move. It's for finding the parts of a curve, and no line is fitted to it.
+pub data Point { index: Size, level: Level, smoothed: Level }
+
+// The slope is in tenths of a decibel for each interval. `r_squared` is 1 for a perfect fit.
+pub data Line { slope: F64, r_squared: F64 }
+
+pub fn surviving_points(levels: [Level?]) -> List<Point> {
+  // Nothing stands in for a lost level, and no level moves in time.
+  claim every point in result {
+    point.index < levels.size and levels[point.index] == point.level
+  }
+
+  var points = List<Point>()
+  for index, entry in levels {
+    level = entry else continue
+    nearby = levels[max(index - 2, 0)..min(index + 3, levels.size)].filter_map(other => other)
+    points.push(Point { index, level, smoothed: median(nearby) })
+  }
+
+  points
+}
+
+// Of two middle levels, this is the lower.
+pub fn median(take levels: List<Level>) -> Level {
+  require not levels.is_empty()
+
+  levels.sort()
+  levels[(levels.size - 1) / 2]
+}
+
+pub fn mean_level(points: [Point]) -> F64 {
+  require not points.is_empty()
+
+  F64(points.sum(point => Int(point.level))) / F64(points.size)
+}
+
+// Returns how many points come before a falling curve passes the threshold. A ragged curve passes
+// it several times, and the first of those is too early. So this takes the split that leaves the
+// most area above the threshold before it.
+pub fn crossing(points: [Point], threshold: Int) -> Size {
+  claim result <= points.size
+
+  var area = 0, best_area = 0, best: Size = 0
+  for at, point in points {
+    area += point.level - threshold
+    if area > best_area {
+      best_area = area
+      best = at + 1
+    }
+  }
+
+  best
+}
+
+// Fits a line by least squares. Returns none if the levels are all the same.
+pub fn fit_line(points: [Point]) -> Line? {
+  require points.size >= 2
+
+  middle_index = F64(points.sum(point => point.index)) / F64(points.size)
+  middle_level = mean_level(points)
+  var sum_xx = 0.0, sum_xy = 0.0, sum_yy = 0.0
+  for point in points {
+    x = F64(point.index) - middle_index
+    y = F64(point.level) - middle_level
+    sum_xx += x * x
+    sum_xy += x * y
+    sum_yy += y * y
+  }
+
+  if sum_yy == 0.0 { return none }
+  Line { slope: sum_xy / sum_xx, r_squared: sum_xy * sum_xy / (sum_xx * sum_yy) }
+}

@@ -1,0 +1,14 @@
+expect surviving_points([none, 7, none, 9]).map(point => point.index) == [1, 3]
+expect surviving_points([5, 5, 5, 900, 900, 5, 5, 5]).all(point => point.smoothed == 5)
+
+expect crossing([], 0) == 0
+expect crossing(surviving_points([30, 20, 10, 0]), 15) == 2
+expect crossing(surviving_points([30, 14, 25, 10, 16, 0]), 15) == 3
+
+expect fit_line(surviving_points([4, 4, 4])) is none
+expect fit_line(surviving_points([0, 2, 1])) == Line { slope: 0.5, r_squared: 0.25 }
+
+test "a gap doesn't steepen the line" {
+  expect fit_line(surviving_points([50, 40, none, none, 10, 0]))
+    == Line { slope: -10.0, r_squared: 1.0 }
+}

@@ -1,0 +1,18 @@
+// Measures a band's background noise.
+import ./curve { Point }
+import ./levels { Level }
+
+// Returns the mean energy of the last tenth of a band of `length` levels. Earlier levels make up
+// for lost ones, as far back as the last third. Returns none if that leaves too few.
+//
+// If the record ends while the sound is still fading, this is too high, which errs toward
+// rejection.
+pub fn background_noise(points: [Point], length: Size) -> Level? {
+  require length >= 10
+
+  tail = points.last_items(length / 10)
+  if tail.size < length / 10 or tail[0].index < length - length / 3 { return none }
+  energy = tail.sum(point => F64(10).pow(F64(point.level) / 100.0)) / F64(tail.size)
+  tenths = (100.0 * energy.log10()).round().to_int() else panic("a level's energy is above zero")
+  Level.of(tenths) else panic("a mean of levels is a level")
+}
