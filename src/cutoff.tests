@@ -1,0 +1,33 @@
+import ./curve { surviving_points }
+import ./rooms { Room }
+
+fn cutoff_of(levels: [Level?]) -> Cutoff? { find_cutoff(surviving_points(levels), 300) }
+
+test "a clean cutoff is found exactly, however long the source was on" {
+  source_on = each(0, 250)
+  source_off = source_on + each(0, 3, 200)
+  room = Room { seconds: each(0.3, 1.5, 3.0), source_on, source_off }
+  expect cutoff_of(room.levels()) == Cutoff { index: source_off, steady_level: 900 }
+}
+
+test "a ragged cutoff is found to within 50 ms and 1.5 dB" {
+  room = Room { ripple_db: 3.0, seed: u64(each(0..100)) }
+  expect cutoff_of(room.levels()) is some(cutoff)
+    and 90 <= cutoff.index <= 110
+    and 885 <= cutoff.steady_level <= 915
+}
+
+test "a click in the noise isn't taken for the source" {
+  expect cutoff_of(Room {}.levels_with(700, 702, 1100)) == Cutoff { index: 100, steady_level: 900 }
+}
+
+test "a bump or a dropout doesn't change the steady level" {
+  expect cutoff_of(Room {}.levels_with(80, 90, 1000))?.steady_level == 900
+  expect cutoff_of(Room {}.levels_with(50, 52, 300))?.steady_level == 900
+}
+
+test "noise alone, or a sound that never stops, has no cutoff" {
+  expect cutoff_of([]) is none
+  expect cutoff_of(Room { steady_db: 0.0, ripple_db: 4.0 }.levels()) is none
+  expect cutoff_of(Room { source_off: 1000 }.levels()) is none
+}

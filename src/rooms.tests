@@ -1,0 +1,36 @@
+// Makes the curves of rooms whose true answers are known.
+import random
+import ./levels { Level }
+
+pub const interval_us: u32 = 5000
+
+// Times are indexes, apart from `seconds`, which is the time to fade by 60 dB.
+pub data Room {
+  seconds: F64 = 1.5,
+  steady_db: F64 = 90.0,
+  noise_db: F64 = 30.0,
+  ripple_db: F64 = 0.0,  // Each level is off by up to this much.
+  seed: u64 = 0,
+  source_on: Int = 0,
+  source_off: Int = 100,
+  length: Size = 1000,
+}
+
+pub fn Room.levels(self) -> List<Level?> {
+  var rng = random.new(@seed)
+  List.filled_by(@length, index => {
+    faded_for = F64(max(index - @source_off, 0)) * F64(interval_us) / 1e6
+    source = if index < @source_on { 0.0 } else { energy(@steady_db - 60.0 * faded_for / @seconds) }
+    db = 10.0 * (source + energy(@noise_db)).log10() + @ripple_db * (2.0 * rng.float() - 1.0)
+    Level.of((10.0 * db).round().to_int() else panic("a level is finite"))
+  })
+}
+
+// Returns the levels with those in from..to replaced.
+pub fn Room.levels_with(self, from: Int, to: Int, replacement: Level?) -> List<Level?> {
+  var levels = @levels()
+  for index in from..to { levels[index] = replacement }
+  levels
+}
+
+fn energy(db: F64) -> F64 { F64(10).pow(db / 10.0) }
