@@ -39,21 +39,10 @@ pub fn mean_level(points: [Point]) -> F64 {
 }
 
 // Returns how many points come before a falling curve passes the threshold. A ragged curve passes
-// it several times, and the first of those is too early. So this takes the split that leaves the
-// most area above the threshold before it.
+// it several times. Ending a stretch at one of those would choose its end points by their errors
+// and tilt the line, so this counts the points that are above.
 pub fn crossing(points: [Point], threshold: Int) -> Size {
-  claim result <= points.size
-
-  var area = 0, best_area = 0, best: Size = 0
-  for at, point in points {
-    area += point.level - threshold
-    if area > best_area {
-      best_area = area
-      best = at + 1
-    }
-  }
-
-  best
+  points.count(point => point.level > threshold)
 }
 
 // Fits a line by least squares. Returns none if the levels are all the same.

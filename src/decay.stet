@@ -1,0 +1,127 @@
+// Chooses the usable stretch of a band's curve, and estimates from it the time to fade by 60 dB.
+// Levels are in tenths of a decibel.
+import ./curve { Point, crossing, fit_line, surviving_points }
+import ./cutoff { Cutoff, find_cutoff }
+import ./levels { Level }
+import ./noise { background_noise }
+
+// As in ISO 3382, a stretch starts 5 dB below the steady level, and ends 10 dB or more above the
+// noise.
+const skipped_fall = 50
+const noise_margin = 100
+
+const least_band_levels = 30
+const least_stretch_levels = 5
+const least_r_squared = 0.9
+
+// A corner that's found within this many levels of a gap may really be inside it.
+const cutoff_clearance = 5
+
+pub table Method | label: Str | fall: Int {
+  t30            | "T30"      | 300
+  t20            | "T20"      | 200
+}
+
+pub table Rejection | message: Str {
+  too_short         | "the record is too short"
+  noise_damaged     | "damage hides the noise"
+  no_decay          | "no decay stands out from the noise"
+  cutoff_damaged    | "damage may hide the cutoff"
+  too_little_range  | "less than 35 dB above the noise"
+  stretch_damaged   | "damage hides the decay"
+  too_fast          | "too few levels in the decay"
+  not_straight      | "the decay isn't straight"
+}
+
+// `first` and `last` are the indexes of the levels at the ends of the stretch.
+pub data Estimate { seconds: F64, method: Method, first: Size, last: Size, r_squared: F64 }
+
+pub type Verdict = estimated(Estimate) | rejected(Rejection)
+
+pub type Analysis {
+  pub readonly noise: Level? = none,
+  pub readonly cutoff: Cutoff? = none,
+  pub readonly verdict: Verdict,
+}
+  // A band without enough range above the noise gets no estimate.
+  claim if @verdict is :estimated(estimate) {
+    @noise is some(noise)
+      and @cutoff is some(cutoff)
+      and cutoff.steady_level - noise >= if estimate.method == :t30 { 450 } else { 350 }
+  }
+
+pub fn analyze(levels: [Level?], interval_us: u32) -> Analysis {
+  // A band with enough range is never told that it has too little.
+  claim (result.verdict is :rejected(:too_little_range))
+    == (result.noise is some(low) and result.cutoff is some(high) and high.steady_level - low < 350)
+
+  if levels.size < least_band_levels { return Analysis { verdict: :rejected(:too_short) } }
+  points = surviving_points(levels)
+  noise = background_noise(points, levels.size)
+    else return Analysis { verdict: :rejected(:noise_damaged) }
+  cutoff = find_cutoff(points, noise) else {
+    reason: Rejection = if levels.has(none) { :cutoff_damaged } else { :no_decay }
+    return Analysis { noise, verdict: :rejected(reason) }
+  }
+
+  if is_near_gap(levels, cutoff.index) {
+    return Analysis { noise, verdict: :rejected(:cutoff_damaged) }
+  }
+
+  range = Int(cutoff.steady_level) - noise
+  if not Method.t20.has_room_in(range) {
+    return Analysis { noise, cutoff, verdict: :rejected(:too_little_range) }
+  }
+
+  decay = decay_of(points, cutoff, noise)
+  for method in Method.all {
+    if method.has_room_in(range) and find_stretch(decay, cutoff, method) is some(stretch) {
+      return Analysis { noise, cutoff, verdict: judge(stretch, method, interval_us) }
+    }
+  }
+
+  Analysis { noise, cutoff, verdict: :rejected(:stretch_damaged) }
+}
+
+fn Method.has_room_in(self, range: Int) -> Bool { skipped_fall + @fall + noise_margin <= range }
+
+fn is_near_gap(levels: [Level?], index: Size) -> Bool {
+  levels[max(index - cutoff_clearance, 0)..min(index + cutoff_clearance + 1, levels.size)].has(none)
+}
+
+// Returns the points after the cutoff, up to the first that's down in the noise. That leaves out
+// any later burst of sound.
+fn decay_of(points: [Point], cutoff: Cutoff, noise: Level) -> [Point] {
+  later = points[points.partition_point(point => point.index <= cutoff.index)..]
+  last = later.find_where(point => point.smoothed <= noise) else return later
+  later[..=last]
+}
+
+// Returns the points in the method's part of the decay, or none if over a third of it was lost.
+fn find_stretch(decay: [Point], cutoff: Cutoff, method: Method) -> [Point]? {
+  top = Int(cutoff.steady_level) - skipped_fall
+  start = crossing(decay, top)
+  end = start + crossing(decay[start..], top - method.fall)
+
+  // A gap at either end may hide part of the stretch, so all of that gap counts.
+  before = if start > 0 { decay[start - 1].index } else { cutoff.index }
+  after = (try decay.get(end)).index
+  length = after - before - 1
+  lost = length - (end - start)
+  if 3 * lost > length { none } else { decay[start..end] }
+}
+
+fn judge(stretch: [Point], method: Method, interval_us: u32) -> Verdict {
+  if stretch.size < least_stretch_levels { return :rejected(:too_fast) }
+  line = fit_line(stretch) else return :rejected(:not_straight)
+  if line.slope >= 0.0 or line.r_squared < least_r_squared { return :rejected(:not_straight) }
+
+  intervals_to_fall_60_db = -600.0 / line.slope
+  :estimated(Estimate {
+    seconds: intervals_to_fall_60_db * F64(interval_us) / 1e6,
+    method,
+    first: stretch[0].index,
+    last: stretch[stretch.size - 1].index,
+    r_squared: line.r_squared,
+  })
+}

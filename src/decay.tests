@@ -1,0 +1,110 @@
+import ./rooms { Room }
+
+fn verdict_on(levels: [Level?]) -> Verdict { analyze(levels, rooms.interval_us).verdict }
+
+fn estimate_of(levels: [Level?]) -> Estimate {
+  match verdict_on(levels) {
+    :estimated(estimate) => estimate
+    :rejected(reason) => fail reason
+  }
+}
+
+fn Estimate.percent_off(self, room: Room) -> F64 { 100.0 * (@seconds / room.seconds - 1.0).abs() }
+
+test "a clean decay is measured to within 1%" {
+  room = Room { seconds: each(0.1, 0.5, 1.5, 3.0), source_off: each(0, 100) }
+  expect estimate_of(room.levels()).percent_off(room) < 1.0
+}
+
+// With this ripple, a line through the ideal stretch has a standard error of 1.6%.
+test "ragged decays are measured without bias, and as well as the ripple allows" {
+  errors = List.filled_by(500, seed => {
+    room = Room { ripple_db: 3.0, seed: u64(seed) }
+    100.0 * (estimate_of(room.levels()).seconds / room.seconds - 1.0)
+  })
+
+  expect (errors.sum() / 500.0).abs() < 0.3
+  expect (errors.sum(error => error * error) / 500.0).sqrt() < 1.7
+}
+
+// The room fades by 0.2 dB at each index after 100, so it's 5 dB down at 125 and 35 dB down at 275.
+test "the stretch runs from 5 to 35 dB below the steady level" {
+  expect estimate_of(Room {}.levels()) is Estimate { method: :t30, first: 125, last: 274, .. }
+}
+
+test "the range decides the method, to the tenth of a decibel" {
+  (noise_db, method) = each((45.0, Method.t30), (45.1, Method.t20), (55.0, Method.t20))
+  room = Room { noise_db }
+  estimate = estimate_of(room.levels())
+  expect estimate.method == method and estimate.percent_off(room) < 2.0
+  expect verdict_on(Room { noise_db: 55.1 }.levels()) is :rejected(:too_little_range)
+}
+
+test "a click doesn't lend range to a weak band" {
+  at = each(50, 99, 700)
+  expect verdict_on(Room { noise_db: 60.0 }.levels_with(at, at + 2, 1200))
+    is :rejected(:too_little_range)
+}
+
+test "a record that ends in mid-decay has only the range that it shows" {
+  expect verdict_on(Room { length: 250 }.levels()) is :rejected(:too_little_range)
+}
+
+test "of two bursts, the louder is measured" {
+  loud = Room {}
+  soft = Room { steady_db: 88.0, seconds: 0.5, source_off: 600 }
+  expect estimate_of(loud.levels() + soft.levels()).percent_off(loud) < 1.0
+  expect estimate_of(soft.levels() + loud.levels()).percent_off(loud) < 1.0
+}
+
+test "a curve that isn't a usable decay is rejected, with the reason" {
+  expect verdict_on([]) is :rejected(:too_short)
+  expect verdict_on(Room { length: 29 }.levels()) is :rejected(:too_short)
+  expect verdict_on(Room { steady_db: 0.0 }.levels()) is :rejected(:no_decay)
+  expect verdict_on(Room { seconds: each(0.001, 0.03) }.levels()) is :rejected(:too_fast)
+  expect verdict_on(Room {}.levels_with(200, 600, 700)) is :rejected(:not_straight)
+}
+
+test "one lost run leaves the estimate alone, unless it hides the cutoff" {
+  room = Room {}
+  for from in 0..=room.length - 32 {
+    levels = room.levels_with(from, from + 32, none)
+    if 64 <= from <= 105 {
+      expect verdict_on(levels) is :rejected(:cutoff_damaged)
+    } else {
+      expect estimate_of(levels).percent_off(room) < 1.0
+    }
+  }
+}
+
+test "heavy damage shortens the stretch, or rejects the band" {
+  expect estimate_of(Room {}.levels_with(230, 330, none)).method == :t20
+  expect verdict_on(Room {}.levels_with(140, 220, none)) is :rejected(:stretch_damaged)
+  expect verdict_on(Room {}.levels_with(0, each(150, 500), none)) is :rejected(:cutoff_damaged)
+  expect verdict_on(Room {}.levels_with(each(0, 300), 1000, none)) is :rejected(:noise_damaged)
+}
+
+type Index = Int where 0 <= it <= 1000
+
+test "no gaps lead to a wrong estimate" (gaps: List<(Index, u8)>) {
+  room = Room {}
+  var levels = room.levels()
+  for (from, size) in gaps {
+    for index in from..min(from + size, levels.size) { levels[index] = none }
+    if verdict_on(levels) is :estimated(estimate) { expect estimate.percent_off(room) < 1.0 }
+  }
+}
+
+// The curve is made of straight pieces, each with its length and the level that it ends at.
+test "whatever its shape, a curve with an estimate spans 35 dB" (pieces: List<(u8, Level)>) {
+  var levels = List<Level>(), from = 0
+  for (length, to) in pieces {
+    for at in 1..=Int(length) { levels.push(Level(from + (to - from) * at / length)) }
+    from = to
+  }
+
+  if verdict_on(levels.map(level => some(level))) is :estimated(estimate) {
+    expect levels.max() is some(high) and levels.min() is some(low) and high - low >= 350
+    expect 0.0 < estimate.seconds < F64.infinity()
+  }
+}
