@@ -83,6 +83,9 @@ pub fn analyze(levels: [Level?], interval_us: u32) -> Analysis {
   Analysis { noise, cutoff, verdict: :rejected(:stretch_damaged) }
 }
 
+// How far the steady level is above the noise.
+pub fn Analysis.range(self) -> Int? { Int(try @cutoff?.steady_level) - try @noise }
+
 fn Method.has_room_in(self, range: Int) -> Bool { skipped_fall + @fall + noise_margin <= range }
 
 fn is_near_gap(levels: [Level?], index: Size) -> Bool {

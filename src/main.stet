@@ -1,21 +1,28 @@
+// decay report FILE...
 // decay unpack FILE
 //
 // Reads room decay records, and checks each against the old C unpacker.
 import cli
 import glue
 import io
+import printf
 import system
 import ./checked { Disagreement, read_record }
 import ./listing { list_levels }
 import ./old_unpacker
 import ./record { BadHeader, Record }
+import ./report { report }
 
 // Reads packed measurements of how sound fades in a room.
 type Command =
+  | report(files: Files)    // estimate each band's time to fade by 60 dB
   | unpack(file: cli.File)  // print every level, in tenths of a decibel
+
+type Files = List<cli.File> where it.size > 0
 
 Command is cli.Cli
 
+// With several files, the highest code is the exit code.
 table Outcome | code: u8 {
   intact      | 0
   damaged     | 1
@@ -33,8 +40,20 @@ fn main() -> u8 {
 
 fn run(command: Command) -> u8 {
   match command {
+    :report(files) => report_all(files)
     :unpack(file) => print_file(file, list_levels).code
   }
+}
+
+fn report_all(files: [cli.File]) -> u8 {
+  var worst = Outcome.intact.code
+  for file in files {
+    title = printf.replace_control_chars("{file}")
+    outcome = print_file(file, record => "{title}\n{report(record)}\n")
+    worst = max(worst, outcome.code)
+  }
+
+  worst
 }
 
 // Prints the file's record as `render` shows it. This fails only if the output can't be written.

@@ -2,6 +2,7 @@
 import server/scenarios { CommandResult, run_command, start_command, write_file }
 import ./old_packer { OldPacker }
 import ./old_unpacker { OldBand, OldRecord, OldUnpacker }
+import ./rooms { Room }
 
 fn small_file() -> List<u8> { OldPacker.pack(5000, [500, 1000], [900, 897, 893, 3, 0, -4]) }
 
@@ -58,11 +59,57 @@ test "if the unpackers disagree, nothing is printed" with scenarios {
     OldBand { hz: 500, levels: [900, 897, 893] },
     OldBand { hz: 1000, levels: [3, 1, -4] },
   ]
+  command = each("unpack", "report")
   OldUnpacker.unpack.answer_next(OldRecord { interval_us: 5000, bands })
   with_tool(() => {
-    expect run_command("unpack small") == CommandResult {
+    expect run_command("{command} small") == CommandResult {
       exit_code: 4,
       stderr: "decay: small: the unpackers disagree on level 1 at 1000 Hz (new: 0, old: 1)\n",
+    }
+  })
+}
+
+fn hall_file() -> List<u8> {
+  levels = Room {}.levels() + Room { noise_db: 60.0 }.levels()
+  OldPacker.pack(rooms.interval_us, [500, 1000], levels.filter_map(level => level))
+}
+
+const hall_report = """
+  hall
+    Hz  lost  cutoff s  noise dB  range dB  T60 s  basis
+   500     0     0.500      30.0      60.0  1.500  T30 over 0.625-1.370 s, r2 1.000
+  1000     0     0.500      60.0      30.0      -  rejected: less than 35 dB above the noise
+
+
+  """
+
+test "report shows estimates and rejected bands" with scenarios {
+  with_tool(() => {
+    write_file("hall", hall_file())
+    expect run_command("report hall") == CommandResult { stdout: hall_report }
+  })
+}
+
+test "report goes on past a file that it can't read" with scenarios {
+  with_tool(() => {
+    write_file("hall", hall_file())
+    expect run_command("report hall gone hall") == CommandResult {
+      exit_code: 2,
+      stdout: hall_report + hall_report,
+      stderr: "decay: gone: no such file or folder\n",
+    }
+  })
+}
+
+test "a damaged difference in the stretch doesn't change the estimate" with scenarios {
+  var file = hall_file()
+  file[17 + 5 * 42 + 11] ^= 0x40  // This would add 6.4 dB to level 161 and the rest of its run.
+  with_tool(() => {
+    write_file("hall", file)
+    expect run_command("report hall") == CommandResult {
+      exit_code: 1,
+      stdout: hall_report.replace(" 500     0", " 500    31"),
+      stderr: "decay: hall: damaged, with 31 levels lost and 31 bytes skipped\n",
     }
   })
 }

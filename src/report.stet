@@ -1,0 +1,63 @@
+// Shows a record's estimates and rejected bands as a table.
+import unicode { Align }
+import ./decay { Verdict, analyze }
+import ./record { Band, Record }
+
+table Column | title: Str | align: Align {
+  frequency  | "Hz"       | :right
+  lost       | "lost"     | :right
+  cutoff     | "cutoff s" | :right
+  noise      | "noise dB" | :right
+  range      | "range dB" | :right
+  decay_time | "T60 s"    | :right
+  basis      | "basis"    | :left
+}
+
+const unknown = "-"
+
+pub fn report(record: Record) -> Text {
+  unicode.format_table(rows(record), Column.all.map(column => column.align))
+}
+
+fn rows(record: Record) -> List<List<Text>> {
+  // No band is left out.
+  claim result.size == 1 + record.bands.size
+
+  var lines = List<List<Text>>()
+  lines.push(Column.all.map(column => "{column.title}"))
+  for band in record.bands { lines.push(row(band, record.interval_us)) }
+  lines
+}
+
+fn row(band: Band, interval_us: u32) -> List<Text> {
+  found = analyze(band.levels, interval_us)
+  Column.all.map(column => match column {
+    :frequency => "{band.hz}"
+    :lost => "{band.lost_count()}"
+    :cutoff => found.cutoff.map(cutoff => time_of(cutoff.index, interval_us)) else unknown
+    :noise => found.noise.map(noise => decibels(noise)) else unknown
+    :range => found.range().map(decibels) else unknown
+    :decay_time => decay_time(found.verdict)
+    :basis => basis(found.verdict, interval_us)
+  })
+}
+
+fn decay_time(verdict: Verdict) -> Text {
+  if verdict is :estimated(estimate) { estimate.seconds.to_fixed(3) } else { unknown }
+}
+
+fn basis(verdict: Verdict, interval_us: u32) -> Text {
+  match verdict {
+    :estimated(estimate) => {
+      stretch = "{time_of(estimate.first, interval_us)}-{time_of(estimate.last, interval_us)} s"
+      "{estimate.method.label} over {stretch}, r2 {estimate.r_squared.to_fixed(3)}"
+    }
+    :rejected(reason) => "rejected: {reason.message}"
+  }
+}
+
+fn time_of(index: Size, interval_us: u32) -> Text { (F64(index * interval_us) / 1e6).to_fixed(3) }
+fn decibels(tenths: Int) -> Text { (F64(tenths) / 10.0).to_fixed(1) }
+
+expect [-2000, -5, 0, 349].map(decibels) == ["-200.0", "-0.5", "0.0", "34.9"]
+expect time_of(65_534, u32.max_value()) == "281466386.711"
