@@ -1,7 +1,7 @@
 # The room decay record (.rdr)
 A file holds one measurement: a curve of levels for each frequency band, all of the same length. A
 level is in tenths of a decibel, from -2000 to 2000. Numbers are big-endian. Each CRC is
-CRC-16/CCITT-FALSE (polynomial 0x1021, starting from 0xFFFF).
+CRC-32, as in zlib.
 
 ## Header
 | Bytes | Field |
@@ -11,7 +11,7 @@ CRC-16/CCITT-FALSE (polynomial 0x1021, starting from 0xFFFF).
 | 2 | levels in each band, at least 1 |
 | 1 | bands, at least 1 |
 | 2 for each band | its center frequency in Hz |
-| 2 | CRC of the header so far |
+| 4 | CRC of the header so far |
 
 ## Runs
 The rest of the file is runs, in order of band and then of time. A run is a full value, and then the
@@ -24,8 +24,8 @@ differences that lead on from it.
 | 2 | index of the level in its band, from 0 |
 | 2 | the level, signed |
 | 1 | how many differences follow |
-| 2 | CRC of those differences |
-| 2 | CRC of the nine bytes above |
+| 4 | CRC of those differences |
+| 4 | CRC of the eleven bytes above |
 | 1 for each difference | the step from the level before |
 
 A difference has its step plus 64 in the low seven bits, so a step is from -64 to 63. The top bit

@@ -10,6 +10,10 @@ static uint8_t *put16(uint8_t *out, unsigned value) {
   return out + 2;
 }
 
+static uint8_t *put32(uint8_t *out, uint32_t value) {
+  return put16(put16(out, value >> 16), value & 0xFFFF);
+}
+
 static int can_pack(const struct rdr_record *record) {
   if (record->interval_us == 0) return 0;
   if (record->bands == 0 || record->bands > RDR_MAX_BANDS) return 0;
@@ -22,12 +26,11 @@ static int can_pack(const struct rdr_record *record) {
 
 static void put_header(uint8_t *start, const struct rdr_record *record) {
   memcpy(start, RDR_MAGIC, 4);
-  uint8_t *out = put16(start + 4, record->interval_us >> 16);
-  out = put16(out, record->interval_us & 0xFFFF);
+  uint8_t *out = put32(start + 4, record->interval_us);
   out = put16(out, record->length);
   *out++ = record->bands;
   for (size_t band = 0; band < record->bands; band++) out = put16(out, record->hz[band]);
-  put16(out, rdr_crc(start, out - start));
+  put32(out, rdr_crc(start, out - start));
 }
 
 /* Writes the run that starts at this level, and returns how many differences it has. */
@@ -46,8 +49,8 @@ static size_t put_run(uint8_t *out, const struct rdr_record *record, size_t band
   put16(out + 2, index);
   put16(out + 4, (uint16_t)levels[0]);
   out[6] = count;
-  put16(out + 7, rdr_crc(differences, count));
-  put16(out + 9, rdr_crc(out, 9));
+  put32(out + 7, rdr_crc(differences, count));
+  put32(out + 11, rdr_crc(out, 11));
   return count;
 }
 

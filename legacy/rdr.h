@@ -7,8 +7,8 @@
 
 #define RDR_MAGIC "RDR1"
 #define RDR_MARKER 0xFF
-#define RDR_FULL_SIZE 11
-#define RDR_HEADER_SIZE(bands) (13 + 2 * (size_t)(bands))
+#define RDR_FULL_SIZE 15
+#define RDR_HEADER_SIZE(bands) (15 + 2 * (size_t)(bands))
 #define RDR_STEP_BIAS 64
 #define RDR_MAX_BANDS 255
 #define RDR_MAX_LENGTH 65535
@@ -31,7 +31,7 @@ enum rdr_status rdr_pack(const struct rdr_record *record, uint8_t **file, size_t
 /* After RDR_OK, the caller frees record->levels. Only a bad header is RDR_INVALID. */
 enum rdr_status rdr_unpack(const uint8_t *file, size_t size, struct rdr_record *record);
 
-unsigned rdr_crc(const uint8_t *bytes, size_t size);
+uint32_t rdr_crc(const uint8_t *bytes, size_t size);
 int rdr_has_odd_parity(unsigned byte);
 int rdr_is_level(long level);
 

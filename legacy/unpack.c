@@ -4,13 +4,17 @@
 
 static unsigned get16(const uint8_t *bytes) { return (unsigned)bytes[0] << 8 | bytes[1]; }
 
+static uint32_t get32(const uint8_t *bytes) {
+  return (uint32_t)get16(bytes) << 16 | get16(bytes + 2);
+}
+
 static int ends_with_its_crc(const uint8_t *bytes, size_t size) {
-  return rdr_crc(bytes, size - 2) == get16(bytes + size - 2);
+  return rdr_crc(bytes, size - 4) == get32(bytes + size - 4);
 }
 
 static int read_header(const uint8_t *file, size_t size, struct rdr_record *record) {
   if (size < RDR_HEADER_SIZE(0) || memcmp(file, RDR_MAGIC, 4) != 0) return 0;
-  record->interval_us = (uint32_t)get16(file + 4) << 16 | get16(file + 6);
+  record->interval_us = get32(file + 4);
   record->length = get16(file + 8);
   record->bands = file[10];
   if (record->interval_us == 0 || record->length == 0 || record->bands == 0) return 0;
@@ -22,7 +26,7 @@ static int read_header(const uint8_t *file, size_t size, struct rdr_record *reco
 }
 
 /* Returns how many of a run's first differences are sound. */
-static size_t count_sound(const uint8_t *differences, size_t count, unsigned crc) {
+static size_t count_sound(const uint8_t *differences, size_t count, uint32_t crc) {
   size_t faults = 0, suspect = 0;
   for (size_t i = 0; i < count; i++) {
     if (!rdr_has_odd_parity(differences[i])) {
@@ -53,7 +57,7 @@ static size_t read_run(const uint8_t *run, size_t left, struct rdr_record *recor
   if (position < *next || !rdr_is_level(level)) return 1;
 
   const uint8_t *differences = run + RDR_FULL_SIZE;
-  size_t sound = count > left - RDR_FULL_SIZE ? 0 : count_sound(differences, count, get16(run + 7));
+  size_t sound = count > left - RDR_FULL_SIZE ? 0 : count_sound(differences, count, get32(run + 7));
   record->levels[position] = level;
   for (size_t i = 0; i < sound; i++) {
     level += (differences[i] & 0x7F) - RDR_STEP_BIAS;

@@ -40,7 +40,7 @@ type Damage = overwrite(u8) | insert(u8) | drop | truncate
 
 test "the two unpackers agree on damaged files" (damages: List<(u8, Damage)>) {
   var file = OldPacker.pack(5000, [500, 1000], List.filled_by(180, at => i16(at * at % 97)))
-  header_size = 17
+  header_size = 19
   for (offset, damage) in damages {
     if file.size == header_size { break }
     at = header_size + offset % (file.size - header_size)
@@ -61,25 +61,23 @@ type Few = u8 where it <= 7
 type Near = i16 where -2002 <= it <= 2002
 type Forged { band: Few, index: Few, level: Near, differences: List<u8> }
 
-const ccitt = crc.HighCrc.of(0x1021, 16)
-
 fn Forged.bytes(self) -> List<u8> {
   differences = @differences.first_items(255)
   var run: List<u8> = [0xFF, @band, 0, @index]
   run.put_be16(u16.wrap(@level))
   run.push(u8(differences.size))
-  run.put_be16(u16(ccitt.update_raw(0xFFFF, differences)))
-  run.put_be16(u16(ccitt.update_raw(0xFFFF, run)))
+  run.put_be32(crc.crc32(0, differences))
+  run.put_be32(crc.crc32(0, run))
   run + differences
 }
 
 test "the two unpackers agree on forged runs" (runs: List<Forged>) {
-  header = copy OldPacker.pack(1, [1, 2, 3], List.filled(21, i16(0)))[..19]
+  header = copy OldPacker.pack(1, [1, 2, 3], List.filled(21, i16(0)))[..21]
   expect read_record(header + runs.flat_map(run => run.bytes())).bands.size == 3
 }
 
 test "both unpackers lose a run's levels once they leave the range" {
-  header = copy OldPacker.pack(1, [500], [0, 0, 0, 0])[..15]
+  header = copy OldPacker.pack(1, [500], [0, 0, 0, 0])[..17]
   run = Forged { band: 0, index: 0, level: 1999, differences: [0xC1, 0xC1, 0xBF] }  // +1, +1, -1
   expect read_record(header + run.bytes()).bands[0].levels == [1999, 2000, none, none]
 }

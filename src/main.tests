@@ -22,7 +22,7 @@ test "unpack prints every level" with scenarios {
 
 test "unpack marks lost levels, and exits with 1" with scenarios {
   var file = small_file()
-  file[29] = 0  // This is the second difference of the first band.
+  file[35] = 0  // This is the second difference of the first band.
   with_tool(() => {
     write_file("worn", file)
     expect run_command("unpack worn") == CommandResult {
@@ -103,7 +103,7 @@ test "report goes on past a file that it can't read" with scenarios {
 
 test "a damaged difference in the stretch doesn't change the estimate" with scenarios {
   var file = hall_file()
-  file[17 + 5 * 42 + 11] ^= 0x40  // This would add 6.4 dB to level 161 and the rest of its run.
+  file[19 + 5 * 46 + 15] ^= 0x40  // This would add 6.4 dB to level 161 and the rest of its run.
   with_tool(() => {
     write_file("hall", file)
     expect run_command("report hall") == CommandResult {

@@ -15,7 +15,7 @@ test "the old unpacker marks lost levels, and refuses a bad header" {
   file = OldPacker.pack(1, [500], [3, 2, 1])
   expect OldUnpacker.unpack(file[..file.size - 1])
     == OldRecord { interval_us: 1, bands: [OldBand { hz: 500, levels: [3, lost, lost] }] }
-  expect OldUnpacker.unpack(file[..each(0..15)]) is none
+  expect OldUnpacker.unpack(file[..each(0..17)]) is none
 }
 
 test "the old packer refuses what the format can't hold" {

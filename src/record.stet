@@ -5,9 +5,8 @@ import ./levels { Level, Stored, rebuild }
 
 const magic = "RDR1"
 const marker: u8 = 0xFF
-const full_value_size = 11
+const full_value_size = 15
 const step_bias = 64
-const ccitt = crc.HighCrc.of(0x1021, 16)
 
 pub data Band { hz: u16, levels: List<Level?> }
 
@@ -22,7 +21,7 @@ pub data BadHeader {}
 type Header { interval_us: u32, length: Size, frequencies: List<u16>, size: Size }
 
 // `count` and `checksum` are those of the differences that follow it.
-type FullValue { band: Size, index: Size, level: Level, count: Size, checksum: u16 }
+type FullValue { band: Size, index: Size, level: Level, count: Size, checksum: u32 }
 
 pub fn unpack(file: [u8]) -> Record {
   header = read_header(file) catch cursor.Error(_) { fail BadHeader {} }
@@ -47,8 +46,8 @@ fn read_header(file: [u8]) -> Header {
 
   var frequencies = List<u16>()
   for _ in 0..band_count { frequencies.push(input.be16()) }
-  expected = crc16(file[..input.position()])
-  if input.be16() != expected { fail BadHeader {} }
+  expected = crc32(file[..input.position()])
+  if input.be32() != expected { fail BadHeader {} }
   Header { interval_us, length, frequencies, size: input.position() }
 }
 
@@ -76,13 +75,13 @@ fn read_runs(runs: [u8], header: Header) -> (List<List<Stored>>, Size) {
 
 fn read_full_value(bytes: [u8]) -> FullValue? {
   if bytes.size < full_value_size or bytes[0] != marker { return none }
-  if bytes.be16(9) != crc16(bytes[..9]) { return none }
+  if bytes.be32(11) != crc32(bytes[..11]) { return none }
   FullValue {
     band: bytes[1],
     index: try bytes.be16(2),
     level: try Level.of(i16.wrap(try bytes.be16(4))),
     count: bytes[6],
-    checksum: try bytes.be16(7),
+    checksum: try bytes.be32(7),
   }
 }
 
@@ -100,7 +99,7 @@ fn sound_differences(rest: [u8], full: FullValue) -> [u8] {
 
   differences = rest.slice(0, full.count) else return []
   match differences.find_where(byte => not has_odd_parity(byte)) {
-    none if crc16(differences) == full.checksum => differences
+    none if crc32(differences) == full.checksum => differences
     some(suspect) if is_only_damage(differences, suspect, full.checksum) => differences[..suspect]
     else => []
   }
@@ -108,12 +107,12 @@ fn sound_differences(rest: [u8], full: FullValue) -> [u8] {
 
 // Parity misses half of all garbled bytes, so damage may start before the byte that shows it. The
 // CRC vouches for the other bytes if replacing this one alone could satisfy it.
-fn is_only_damage(differences: [u8], suspect: Size, checksum: u16) -> Bool {
+fn is_only_damage(differences: [u8], suspect: Size, checksum: u32) -> Bool {
   if not differences[suspect + 1..].all(has_odd_parity) { return false }
   var trial = copy differences
   for byte in u8(0)..=0xFF {
     trial[suspect] = byte
-    if has_odd_parity(byte) and crc16(trial) == checksum { return true }
+    if has_odd_parity(byte) and crc32(trial) == checksum { return true }
   }
 
   false
@@ -121,4 +120,4 @@ fn is_only_damage(differences: [u8], suspect: Size, checksum: u16) -> Bool {
 
 fn step(difference: u8) -> i8 { i8(difference & 0x7F) - step_bias }
 fn has_odd_parity(byte: u8) -> Bool { byte.count_ones() % 2 == 1 }
-fn crc16(bytes: [u8]) -> u16 { u16(ccitt.update_raw(0xFFFF, bytes)) }
+fn crc32(bytes: [u8]) -> u32 { crc.crc32(0, bytes) }

@@ -1,12 +1,12 @@
 import ./old_packer { OldPacker }
 
-expect crc16("123456789") == 0x29B1
+expect crc32("123456789") == 0xCBF43926
 
 // Two bands of 40 levels, so each has a run of 32 and a run of 8. No two levels are alike.
 const ramp: List<i16> = List.filled_by(80, at => i16(100 - 3 * at))
-const first_run = 17
-const first_difference = 28
-const second_run = 59
+const first_run = 19
+const first_difference = 34
+const second_run = 65
 
 fn ramp_file() -> List<u8> { OldPacker.pack(5000, [500, 1000], ramp) }
 
@@ -54,6 +54,21 @@ test "damage that parity can't place loses all of the run's differences" {
   expect lost_from_ramp(file) == positions(1, 32)
 }
 
+// A 16-bit CRC let about one of these in 256 through, as if only the last were damaged.
+test "damage that parity misses isn't excused by a later fault that it catches" {
+  var file = ramp_file()
+  file[first_difference + 20] ^= 0x01
+  unseen = positions(1, 256).map(mask => u8(mask)).filter(mask => not has_odd_parity(mask))
+  for first in unseen {
+    for second in unseen {
+      var worn = copy file
+      worn[first_difference + 3] ^= first
+      worn[first_difference + 9] ^= second
+      expect unpack(worn).bands[0].lost_count() == 31
+    }
+  }
+}
+
 test "a damaged full value loses its run" {
   var file = ramp_file()
   file[first_run + each(0..full_value_size)] ^= 0x01
@@ -70,8 +85,8 @@ test "a dropped or added byte moves no level, and costs at most one run" {
 
 test "a file that's cut short keeps its whole runs and full values" {
   expect lost_from_ramp(ramp_file()[..first_run]) == positions(0, 80)
-  expect lost_from_ramp(ramp_file()[..second_run + 10]) == positions(32, 80)
-  expect lost_from_ramp(ramp_file()[..second_run + 14]) == positions(33, 80)
+  expect lost_from_ramp(ramp_file()[..second_run + 14]) == positions(32, 80)
+  expect lost_from_ramp(ramp_file()[..second_run + 18]) == positions(33, 80)
 }
 
 test "a second record in the file is skipped, and doesn't overwrite the first" {

@@ -9,7 +9,7 @@ build_old_tools
 printf 'interval_us 5000\nhz 500\n-5\n-5\n-69\n-6\n58\n' > small.txt
 python3 - > expected.rdr <<'END'
 import binascii, struct, sys
-def crc(data): return struct.pack(">H", binascii.crc_hqx(data, 0xFFFF))
+def crc(data): return struct.pack(">I", binascii.crc32(data))
 def sealed(data): return data + crc(data)
 def run(index, level, steps):
     return sealed(struct.pack(">BBHhB", 0xFF, 0, index, level, len(steps)) + crc(steps)) + steps
@@ -27,8 +27,8 @@ done
 
 ./rdrunpack < small.rdr | diff small.txt -
 
-# The second difference is byte 27. Its level and the next are lost, up to the full value.
-zero_byte small.rdr 27
+# The second difference is byte 33. Its level and the next are lost, up to the full value.
+zero_byte small.rdr 33
 printf 'interval_us 5000\nhz 500\n-5\n-5\n?\n?\n58\n' > damaged.txt
 ./rdrunpack < small.rdr | diff damaged.txt -
 

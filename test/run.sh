@@ -9,7 +9,7 @@ printf 'interval_us 5000\nhz 500 1000\n900 3\n897 0\n893 -400\n' > small.txt
 expect_exit 0 "$PROGRAM" unpack small.rdr
 diff small.txt out
 
-zero_byte small.rdr 28
+zero_byte small.rdr 34
 expect_exit 1 "$PROGRAM" unpack small.rdr
 ./rdrunpack < small.rdr | diff - out
 expect_text err '2 levels lost'
