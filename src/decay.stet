@@ -3,7 +3,7 @@
 import ./curve { Point, crossing, fit_line, surviving_points }
 import ./cutoff { Cutoff, find_cutoff }
 import ./levels { Level }
-import ./noise { background_noise }
+import ./noise { background_noise, without_padding }
 
 // As in ISO 3382, a stretch starts 5 dB below the steady level, and ends 10 dB or more above the
 // noise.
@@ -50,11 +50,12 @@ pub type Analysis {
       and cutoff.steady_level - noise >= if estimate.method == :t30 { 450 } else { 350 }
   }
 
-pub fn analyze(levels: [Level?], interval_us: u32) -> Analysis {
+pub fn analyze(recorded: [Level?], interval_us: u32) -> Analysis {
   // A band with enough range is never told that it has too little.
   claim (result.verdict is :rejected(:too_little_range))
     == (result.noise is some(low) and result.cutoff is some(high) and high.steady_level - low < 350)
 
+  levels = without_padding(recorded)
   if levels.size < least_band_levels { return Analysis { verdict: :rejected(:too_short) } }
   points = surviving_points(levels)
   noise = background_noise(points, levels.size)

@@ -50,6 +50,12 @@ test "a record that ends in mid-decay has only the range that it shows" {
   expect verdict_on(Room { length: 250 }.levels()) is :rejected(:too_little_range)
 }
 
+test "silence after the recording doesn't lend range to a weak band" {
+  padded = Room { noise_db: 60.0 }.levels_with(each(220, 310, 800), 1000, 0)
+  expect verdict_on(padded) is :rejected(:too_little_range)
+  expect analyze(Room {}.levels_with(800, 1000, 0), rooms.interval_us).noise == 300
+}
+
 test "of two bursts, the louder is measured" {
   loud = Room {}
   soft = Room { steady_db: 88.0, seconds: 0.5, source_off: 600 }
@@ -61,8 +67,9 @@ test "a curve that isn't a usable decay is rejected, with the reason" {
   expect verdict_on([]) is :rejected(:too_short)
   expect verdict_on(Room { length: 29 }.levels()) is :rejected(:too_short)
   expect verdict_on(Room { steady_db: 0.0 }.levels()) is :rejected(:no_decay)
-  expect verdict_on(Room { seconds: each(0.001, 0.03) }.levels()) is :rejected(:too_fast)
-  expect verdict_on(Room {}.levels_with(200, 600, 700)) is :rejected(:not_straight)
+  expect verdict_on(Room { seconds: each(0.001, 0.03), ripple_db: 0.5 }.levels())
+    is :rejected(:too_fast)
+  expect verdict_on(Room { ripple_db: 0.5 }.levels_with(200, 600, 700)) is :rejected(:not_straight)
 }
 
 test "one lost run leaves the estimate alone, unless it hides the cutoff" {

@@ -2,6 +2,20 @@
 import ./curve { Point }
 import ./levels { Level }
 
+// In tenths of a decibel.
+const least_drop_into_padding = 100
+
+// Leaves out silence that was added after the recording stopped, which would pass for very low
+// noise. That's one unchanging level at the end, which the curve first reaches by a sudden drop.
+pub fn without_padding(levels: [Level?]) -> [Level?] {
+  some(some(last)) = levels.last_where(level => level is not none) else return levels
+  edge = levels.find_last_where(level => level is not none and level != last) else return levels
+  is_sudden = levels[edge] is some(before)
+    and levels[edge + 1] is some(after)
+    and before - after >= least_drop_into_padding
+  if is_sudden and not levels[..edge].has(last) { levels[..=edge] } else { levels }
+}
+
 // Returns the mean energy of the last tenth of a band of `length` levels. Earlier levels make up
 // for lost ones, as far back as the last third. Returns none if that leaves too few.
 //
