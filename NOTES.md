@@ -15,3 +15,17 @@
 3. After a damaged difference, nothing is used until the next full value.
 4. Damage never moves a later level to another time or another band.
 5. Every band is reported, with an estimate or with the reason why it has none.
+
+## Other rules
+- What counts as damage, and which levels it loses, is in legacy/FORMAT.md. Nothing is repaired.
+- A band needs 30 levels, and a stretch needs 5.
+- If a curve drops 10 dB or more in one step to a new level that never changes again, that ending is
+  padding, and isn't measured. A flat ending that's reached gradually, or across a gap, is noise.
+- If some of the last tenth is lost, earlier levels make up the number for the noise, as far back as
+  the last third. If that isn't enough, the band is rejected.
+- A sound has to peak 10 dB above the noise, and then fade, to have a cutoff. Of several, the loudest
+  is measured. Clicks of one or two levels don't count.
+- A band is rejected if a level within 5 of its cutoff is lost.
+- A stretch with over a third of its levels lost isn't used. T30 then falls back to T20.
+- A band is rejected if its line has r² below 0.9. That doesn't fall back to T20.
+- Bytes that belong to no run count as damage, even if no level was lost.
