@@ -26,6 +26,12 @@ test "a bump or a dropout doesn't change the steady level" {
   expect cutoff_of(Room {}.levels_with(50, 52, 300))?.steady_level == 900
 }
 
+test "a sound has to peak 10 dB above the noise" {
+  silent = Room { steady_db: 0.0 }
+  expect cutoff_of(silent.levels_with(50, 101, 400)) == Cutoff { index: 100, steady_level: 400 }
+  expect cutoff_of(silent.levels_with(50, 101, 399)) is none
+}
+
 test "noise alone, or a sound that never stops, has no cutoff" {
   expect cutoff_of([]) is none
   expect cutoff_of(Room { steady_db: 0.0, ripple_db: 4.0 }.levels()) is none

@@ -72,6 +72,36 @@ test "a curve that isn't a usable decay is rejected, with the reason" {
   expect verdict_on(Room { ripple_db: 0.5 }.levels_with(200, 600, 700)) is :rejected(:not_straight)
 }
 
+test "a band needs 30 levels, not counting padding" {
+  room = Room { seconds: 0.05, source_off: 10 }
+  expect verdict_on(room.levels()[..30]) is :estimated(_)
+  expect verdict_on(room.levels()[..29]) is :rejected(:too_short)
+  expect verdict_on(room.levels_with(30, 1000, 0)) is :estimated(_)
+  expect verdict_on(room.levels_with(29, 1000, 0)) is :rejected(:too_short)
+}
+
+// These rooms fade by 6 dB and by 7.5 dB at each index.
+test "a stretch needs 5 levels" {
+  expect estimate_of(Room { seconds: 0.05 }.levels()) is Estimate { first: 101, last: 105, .. }
+  expect verdict_on(Room { seconds: 0.04 }.levels()) is :rejected(:too_fast)
+}
+
+fn verdict_on_stretch(levels: [Level?]) -> Verdict {
+  judge(surviving_points(levels), :t30, rooms.interval_us)
+}
+
+test "a line has to fall, with an r² of 0.9 or more" {
+  expect verdict_on_stretch([800, 800, 700, 600, 600])
+    == :estimated(Estimate { seconds: 0.05, method: :t30, first: 0, last: 4, r_squared: 0.9 })
+  expect verdict_on_stretch([800, 801, 700, 600, 600]) is :rejected(:not_straight)
+  expect verdict_on_stretch([600, 650, 700, 750, 800]) is :rejected(:not_straight)
+  expect verdict_on_stretch([700, 700, 700, 700, 700]) is :rejected(:not_straight)
+}
+
+test "a decay that bends after 30 dB doesn't fall back to T20" {
+  expect verdict_on(Room { ripple_db: 0.5 }.levels_with(250, 600, 600)) is :rejected(:not_straight)
+}
+
 test "one lost run leaves the estimate alone, unless it hides the cutoff" {
   room = Room {}
   for from in 0..=room.length - 32 {
@@ -89,6 +119,26 @@ test "heavy damage shortens the stretch, or rejects the band" {
   expect verdict_on(Room {}.levels_with(140, 220, none)) is :rejected(:stretch_damaged)
   expect verdict_on(Room {}.levels_with(0, each(150, 500), none)) is :rejected(:cutoff_damaged)
   expect verdict_on(Room {}.levels_with(each(0, 300), 1000, none)) is :rejected(:noise_damaged)
+}
+
+// T30's stretch has 150 levels, and T20's has 100.
+test "a third of a stretch may be lost, and no more" {
+  var levels = Room {}.levels_with(226, 275, none)
+  levels[150] = none
+  expect estimate_of(levels).method == :t30
+  levels[151] = none
+  expect estimate_of(levels).method == :t20
+
+  noisy = Room { noise_db: 45.1 }
+  expect estimate_of(noisy.levels_with(150, 183, none)) is Estimate { first: 125, last: 224, .. }
+  expect verdict_on(noisy.levels_with(150, 184, none)) is :rejected(:stretch_damaged)
+}
+
+test "all of a gap at either end of a stretch counts as lost from it" {
+  expect estimate_of(Room {}.levels_with(110, 165, none)) is Estimate { first: 165, last: 274, .. }
+  expect verdict_on(Room {}.levels_with(109, 165, none)) is :rejected(:stretch_damaged)
+  expect estimate_of(Room {}.levels_with(275, 350, none)).method == :t30
+  expect estimate_of(Room {}.levels_with(275, 351, none)).method == :t20
 }
 
 type Index = Int where 0 <= it <= 1000

@@ -33,6 +33,30 @@ test "unpack marks lost levels, and exits with 1" with scenarios {
   })
 }
 
+test "a stray byte is damage, even though no level is lost" with scenarios {
+  var file = small_file()
+  file.insert(each(19, 36, file.size), 0)  // That's before, between or after the two runs.
+  with_tool(() => {
+    write_file("stray", file)
+    expect run_command("unpack stray") == CommandResult {
+      exit_code: 1,
+      stdout: "interval_us 5000\nhz 500 1000\n900 3\n897 0\n893 -4\n",
+      stderr: "decay: stray: damaged, with 0 levels lost and 1 byte skipped\n",
+    }
+  })
+}
+
+test "a missing run is damage, even though no byte is skipped" with scenarios {
+  with_tool(() => {
+    write_file("cut", small_file()[..36])
+    expect run_command("unpack cut") == CommandResult {
+      exit_code: 1,
+      stdout: "interval_us 5000\nhz 500 1000\n900 ?\n897 ?\n893 ?\n",
+      stderr: "decay: cut: damaged, with 3 levels lost and 0 bytes skipped\n",
+    }
+  })
+}
+
 test "a file that can't be read exits with 2" with scenarios {
   with_tool(() => {
     write_file("empty", "")
@@ -43,6 +67,14 @@ test "a file that can't be read exits with 2" with scenarios {
 
     expect run_command("unpack gone")
       == CommandResult { exit_code: 2, stderr: "decay: gone: no such file or folder\n" }
+  })
+}
+
+test "a wrong command line exits with 2" with scenarios {
+  with_tool(() => {
+    for command in ["", "report", "unpack small small", "pack small"] {
+      expect run_command(command) is CommandResult { exit_code: 2, stdout: "", .. }
+    }
   })
 }
 
@@ -97,6 +129,29 @@ test "report goes on past a file that it can't read" with scenarios {
       exit_code: 2,
       stdout: hall_report + hall_report,
       stderr: "decay: gone: no such file or folder\n",
+    }
+  })
+}
+
+test "with several files, the exit code is the highest, in any order" with scenarios {
+  names_by_code = ["small", "cut", "gone"]
+  codes = [each(0..3), each(0..3), each(0..3)]
+  names = codes.map(code => names_by_code[code]).join(" ")
+  with_tool(() => {
+    write_file("cut", small_file()[..36])
+    expect Int(run_command("report {names}").exit_code) == codes.max()
+  })
+}
+
+test "a disagreement outranks a later file that's unreadable" with scenarios {
+  OldUnpacker.unpack.answer_next(none)
+  with_tool(() => {
+    write_file("hall", hall_file())
+    expect run_command("report small gone hall") == CommandResult {
+      exit_code: 4,
+      stdout: hall_report,
+      stderr: "decay: small: the unpackers disagree on the header\n"
+        + "decay: gone: no such file or folder\n",
     }
   })
 }

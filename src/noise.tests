@@ -18,3 +18,15 @@ test "earlier levels make up for lost ones, but only within the last third" {
   expect noise_of(quiet + List.filled(8, none)) is none
   expect noise_of(List.filled(30, none)) is none
 }
+
+test "the noise is that of the whole last tenth" { expect noise_of([300, 200, 200]) == 260 }
+
+test "padding starts with a drop of 10 dB or more" {
+  expect without_padding([410, 400, 300, 300]) == [410, 400]
+  expect without_padding([410, 399, 300, 300]) == [410, 399, 300, 300]
+}
+
+test "padding never changes, though some of it may be lost" {
+  expect without_padding([400, 0, none, 0, none]) == [400]
+  expect without_padding([400, 0, 0, 1]) == [400, 0, 0, 1]
+}
