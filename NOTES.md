@@ -19,8 +19,9 @@
 ## Other rules
 - What counts as damage, and which levels it loses, is in legacy/FORMAT.md. Nothing is repaired.
 - A band needs 30 levels, and a stretch needs 5.
-- If a curve drops 10 dB or more in one step to a new level that never changes again, that ending is
-  padding, and isn't measured. A flat ending that's reached gradually, or across a gap, is noise.
+- If a curve ends at one unchanging level, which it only ever reaches by a drop of 10 dB or more,
+  that ending is padding, and isn't measured. A drop across a gap counts. If the curve ever reaches
+  that level in any other way, the ending is noise.
 - If some of the last tenth is lost, earlier levels make up the number for the noise, as far back as
   the last third. If that isn't enough, the band is rejected.
 - A sound has to peak 10 dB above the noise, and then fade, to have a cutoff. Of several, the loudest

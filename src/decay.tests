@@ -56,6 +56,18 @@ test "silence after the recording doesn't lend range to a weak band" {
   expect analyze(Room {}.levels_with(800, 1000, 0), rooms.interval_us).noise == 300
 }
 
+test "damage next to the padding doesn't lend range to a weak band" {
+  var levels = Room { noise_db: 60.0 }.levels_with(310, 1000, 0)
+  for index in each(289, 309, 310)..each(310, 342) { levels[index] = none }
+  expect verdict_on(levels) is :rejected(:too_little_range)
+}
+
+test "earlier silence doesn't let the padding lend range to a weak band" {
+  var levels = Room { noise_db: 60.0 }.levels_with(310, 1000, 0)
+  levels[each(0, 50)] = 0
+  expect verdict_on(levels) is :rejected(:too_little_range)
+}
+
 test "of two bursts, the louder is measured" {
   loud = Room {}
   soft = Room { steady_db: 88.0, seconds: 0.5, source_off: 600 }

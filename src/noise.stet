@@ -6,14 +6,22 @@ import ./levels { Level }
 const least_drop_into_padding = 100
 
 // Leaves out silence that was added after the recording stopped, which would pass for very low
-// noise. That's one unchanging level at the end, which the curve first reaches by a sudden drop.
+// noise. That's one unchanging level at the end, which the curve only ever reaches by a sudden
+// drop. A drop across a gap may have been sudden, so it counts as one, which errs toward rejection.
 pub fn without_padding(levels: [Level?]) -> [Level?] {
   some(some(last)) = levels.last_where(level => level is not none) else return levels
-  edge = levels.find_last_where(level => level is not none and level != last) else return levels
-  is_sudden = levels[edge] is some(before)
-    and levels[edge + 1] is some(after)
-    and before - after >= least_drop_into_padding
-  if is_sudden and not levels[..edge].has(last) { levels[..=edge] } else { levels }
+  var end = levels.size, previous = last
+  for index, entry in levels {
+    level = entry else continue
+    if level == last and previous != last {
+      if previous - level < least_drop_into_padding { return levels }
+      end = index
+    }
+
+    previous = level
+  }
+
+  levels[..end]
 }
 
 // Returns the mean energy of the last tenth of a band of `length` levels. Earlier levels make up

@@ -30,3 +30,13 @@ test "padding never changes, though some of it may be lost" {
   expect without_padding([400, 0, none, 0, none]) == [400]
   expect without_padding([400, 0, 0, 1]) == [400, 0, 0, 1]
 }
+
+test "a drop across a gap starts padding too" {
+  expect without_padding([400, none, 300, 300]) == [400, none]
+  expect without_padding([399, none, 300, 300]) == [399, none, 300, 300]
+}
+
+test "a flat ending is noise only if the curve has come to its level gradually" {
+  expect without_padding([301, 300, 900, 300]) == [301, 300, 900, 300]
+  expect without_padding([0, 900, 0, 600, 0, 0]) == [0, 900, 0, 600]
+}
