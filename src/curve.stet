@@ -1,8 +1,9 @@
 // The levels of a band that survived, and the measures that are taken of them.
 import ./levels { Level }
 
-// `smoothed` is the median of the five levels around this one, which a click or a dropout of one or
-// two levels doesn't move. It's for finding the parts of a curve, and no line is fitted to it.
+// `smoothed` is the median of the five surviving levels around this one, which a click or a dropout
+// of one or two levels doesn't move. It's for finding the parts of a curve, and no estimate is
+// fitted to it.
 pub data Point { index: Size, level: Level, smoothed: Level }
 
 // The slope is in tenths of a decibel for each interval. `r_squared` is 1 for a perfect fit.
@@ -14,14 +15,19 @@ pub fn surviving_points(levels: [Level?]) -> List<Point> {
     point.index < levels.size and levels[point.index] == point.level
   }
 
+  survivors = levels.filter_map(level => level)
   var points = List<Point>()
   for index, entry in levels {
     level = entry else continue
-    nearby = levels[max(index - 2, 0)..min(index + 3, levels.size)].filter_map(other => other)
-    points.push(Point { index, level, smoothed: median(nearby) })
+    points.push(Point { index, level, smoothed: median(five_around(survivors, points.size)) })
   }
 
   points
+}
+
+// At either end this shifts inward, since a click could be the median of fewer than five.
+fn five_around(levels: [Level], at: Size) -> [Level] {
+  levels.first_items(max(at + 3, 5)).last_items(5)
 }
 
 // Of two middle levels, this is the lower.

@@ -1,5 +1,10 @@
 expect surviving_points([none, 7, none, 9]).map(point => point.index) == [1, 3]
 expect surviving_points([5, 5, 5, 900, 900, 5, 5, 5]).all(point => point.smoothed == 5)
+expect surviving_points([900, 900, 5, 5, 5, 900, 900]).all(point => point.smoothed == 5)
+expect surviving_points([5, 5, none, none, 900, 900, 5]).all(point => point.smoothed == 5)
+
+expect surviving_points([5, 5, 5, 900, 900, 900, 5, 5, 5])
+  .all(point => point.smoothed == point.level)
 
 expect crossing([], 0) == 0
 expect crossing(surviving_points([30, 20, 10, 0]), 15) == 2

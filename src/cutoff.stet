@@ -8,6 +8,9 @@ const least_signal = 100
 // The search follows the decay this far, so that a bend lower down can't move the cutoff.
 const search_depth = 250
 
+// A level that's more than this above a sound's smoothed peak is a click.
+const peak_margin = 30
+
 // `steady_level` is the level while the source was on.
 pub data Cutoff { index: Size, steady_level: Level }
 
@@ -20,7 +23,7 @@ pub fn find_cutoff(points: [Point], noise: Level) -> Cutoff? {
 }
 
 // Returns the points from when that sound has built up until it's well into its decay.
-fn loudest_sound(points: [Point], noise: Level) -> [Point]? {
+fn loudest_sound(points: [Point], noise: Level) -> List<Point>? {
   peak_at = try points.find_max_by(point => point.smoothed)
   peak = Int(points[peak_at].smoothed)
   if peak - noise < least_signal { return none }
@@ -35,7 +38,12 @@ fn loudest_sound(points: [Point], noise: Level) -> [Point]? {
   usual = median(rise.map(point => point.smoothed))
   build_up =
     rise.find_where(point => point.smoothed >= usual) else panic("the median is one of them")
-  points[onset + build_up..=last]
+  points[onset + build_up..=last].map(point => without_click(point, peak))
+}
+
+// A click at the start of a short sound would otherwise pass for its steady level.
+fn without_click(point: Point, peak: Int) -> Point {
+  if point.level - peak > peak_margin { Point { ..point, level: point.smoothed } } else { point }
 }
 
 // Fits a level line that turns into a falling one, by least squares, and returns the position of

@@ -21,6 +21,20 @@ test "a click in the noise isn't taken for the source" {
   expect cutoff_of(Room {}.levels_with(700, 702, 1100)) == Cutoff { index: 100, steady_level: 900 }
 }
 
+test "nor is a click at the start of the record, or beside a gap" {
+  var levels = Room { source_on: 50 }.levels_with(600, 632, none)
+  at = each(0, 598, 632)
+  levels[at] = 1100
+  levels[at + 1] = 1100
+  expect cutoff_of(levels) == Cutoff { index: 100, steady_level: 900 }
+}
+
+test "a sound's first level is a click only if it's over 3 dB above the smoothed peak" {
+  impulse = Room { source_on: 50, source_off: 50 }  // Its third level, 89.6 dB, is that peak.
+  expect cutoff_of(impulse.levels_with(50, 51, 926))?.steady_level == 926
+  expect cutoff_of(impulse.levels_with(50, 51, 927))?.steady_level == 896
+}
+
 test "a bump or a dropout doesn't change the steady level" {
   expect cutoff_of(Room {}.levels_with(80, 90, 1000))?.steady_level == 900
   expect cutoff_of(Room {}.levels_with(50, 52, 300))?.steady_level == 900

@@ -46,6 +46,14 @@ test "a click doesn't lend range to a weak band" {
     is :rejected(:too_little_range)
 }
 
+test "wherever a click falls, and however short the sound, a weak band gets no estimate" {
+  source_on = each(0, 20)
+  room = Room { noise_db: 60.0, source_on, source_off: source_on + each(0, 6, 10), length: 400 }
+  for at in 0..room.length - 1 {
+    expect verdict_on(room.levels_with(at, at + 2, 1100)) is :rejected(_)
+  }
+}
+
 test "a record that ends in mid-decay has only the range that it shows" {
   expect verdict_on(Room { length: 250 }.levels()) is :rejected(:too_little_range)
 }
