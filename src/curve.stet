@@ -15,6 +15,15 @@ pub fn surviving_points(levels: [Level?]) -> List<Point> {
     point.index < levels.size and levels[point.index] == point.level
   }
 
+  // Every level that survived is there, once and in order.
+  claim every index in 0..levels.size {
+    if levels[index] is not none {
+      any point in result { point.index == index }
+    }
+  }
+
+  claim is_in_order(result)
+
   survivors = levels.filter_map(level => level)
   var points = List<Point>()
   for index, entry in levels {
@@ -23,6 +32,12 @@ pub fn surviving_points(levels: [Level?]) -> List<Point> {
   }
 
   points
+}
+
+pub spec fn is_in_order(points: [Point]) -> Bool {
+  every later in 0..points.size {
+    every earlier in 0..later { points[earlier].index < points[later].index }
+  }
 }
 
 // At either end this shifts inward, since a click could be the median of fewer than five.
