@@ -23,6 +23,7 @@ pub fn surviving_points(levels: [Level?]) -> List<Point> {
   }
 
   claim is_in_order(result)
+  claim every at, point in result { surviving_count(levels[..point.index]) == at }
 
   survivors = levels.filter_map(level => level)
   var points = List<Point>()
@@ -39,6 +40,8 @@ pub spec fn is_in_order(points: [Point]) -> Bool {
     every earlier in 0..later { points[earlier].index < points[later].index }
   }
 }
+
+pub spec fn surviving_count(levels: [Level?]) -> Int { levels.count(level => level is not none) }
 
 // At either end this shifts inward, since a click could be the median of fewer than five.
 fn five_around(levels: [Level], at: Size) -> [Level] {

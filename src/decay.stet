@@ -1,6 +1,6 @@
 // Chooses the usable stretch of a band's curve, and estimates from it the time to fade by 60 dB.
 // Levels are in tenths of a decibel.
-import ./curve { Point, crossing, fit_line, surviving_points }
+import ./curve { Point, crossing, fit_line, surviving_count, surviving_points }
 import ./cutoff { Cutoff, find_cutoff }
 import ./levels { Level }
 import ./noise { background_noise, without_padding }
@@ -49,11 +49,25 @@ pub type Analysis {
       and @cutoff is some(cutoff)
       and cutoff.steady_level - noise >= if estimate.method == :t30 { 450 } else { 350 }
   }
+  // Nor does one whose line fits badly.
+  claim if @verdict is :estimated(estimate) { estimate.r_squared >= 0.9 }
 
 pub fn analyze(recorded: [Level?], interval_us: u32) -> Analysis {
   // A band with enough range is never told that it has too little.
   claim (result.verdict is :rejected(:too_little_range))
     == (result.noise is some(low) and result.cutoff is some(high) and high.steady_level - low < 350)
+
+  // A line is fitted only to levels that survived, each at its own time.
+  claim before fit_line(fitted) {
+    every point in fitted {
+      point.index < recorded.size and recorded[point.index] == point.level
+    }
+  }
+
+  // An estimate's stretch lies after a cutoff that's clear of damage, and enough of it survived.
+  claim if result.verdict is :estimated(estimate) {
+    result.cutoff is some(cutoff) and is_supported(without_padding(recorded), cutoff, estimate)
+  }
 
   levels = without_padding(recorded)
   if levels.size < least_band_levels { return Analysis { verdict: :rejected(:too_short) } }
@@ -75,13 +89,29 @@ pub fn analyze(recorded: [Level?], interval_us: u32) -> Analysis {
   }
 
   decay = decay_of(points, cutoff, noise)
+  prove skips_no_survivor(levels, decay)
   for method in Method.all {
     if method.has_room_in(range) and find_stretch(decay, cutoff, method) is some(stretch) {
+      proof counts_its_survivors(levels, stretch)
       return Analysis { noise, cutoff, verdict: judge(stretch, method, interval_us) }
     }
   }
 
   Analysis { noise, cutoff, verdict: :rejected(:stretch_damaged) }
+}
+
+// What a band's levels have to hold for it to get this estimate.
+spec fn is_supported(levels: [Level?], cutoff: Cutoff, estimate: Estimate) -> Bool {
+  levels.size >= 30
+    and cutoff.index < estimate.first < estimate.last < levels.size
+    and has_enough_survivors(levels[estimate.first..=estimate.last])
+    and every index, level in levels {
+      if level is none { (index - cutoff.index).abs() > 5 }
+    }
+}
+
+spec fn has_enough_survivors(stretch: [Level?]) -> Bool {
+  surviving_count(stretch) >= 5 and 3 * surviving_count(stretch) >= 2 * stretch.size
 }
 
 // How far the steady level is above the noise.
@@ -118,7 +148,8 @@ fn find_stretch(decay: [Point], cutoff: Cutoff, method: Method) -> [Point]? {
 fn judge(stretch: [Point], method: Method, interval_us: u32) -> Verdict {
   if stretch.size < least_stretch_levels { return :rejected(:too_fast) }
   line = fit_line(stretch) else return :rejected(:not_straight)
-  if line.slope >= 0.0 or line.r_squared < least_r_squared { return :rejected(:not_straight) }
+  is_straight_fall = line.slope < 0.0 and line.r_squared >= least_r_squared
+  if not is_straight_fall { return :rejected(:not_straight) }
 
   intervals_to_fall_60_db = -600.0 / line.slope
   :estimated(Estimate {
@@ -128,4 +159,19 @@ fn judge(stretch: [Point], method: Method, interval_us: u32) -> Verdict {
     last: stretch[stretch.size - 1].index,
     r_squared: line.r_squared,
   })
+}
+
+spec fn skips_no_survivor(levels: [Level?], points: [Point]) -> Bool {
+  every at, point in points {
+    points[0].index <= point.index < levels.size
+      and levels[point.index] is not none
+      and surviving_count(levels[..point.index]) == surviving_count(levels[..points[0].index]) + at
+  }
+}
+
+proof fn counts_its_survivors(levels: [Level?], stretch: [Point]) {
+  require skips_no_survivor(levels, stretch)
+  claim if stretch.last() is some(last) {
+    surviving_count(levels[stretch[0].index..=last.index]) == stretch.size
+  }
 }

@@ -9,6 +9,8 @@ const least_drop_into_padding = 100
 // noise. That's one unchanging level at the end, which the curve only ever reaches by a sudden
 // drop. A drop across a gap may have been sudden, so it counts as one, which errs toward rejection.
 pub fn without_padding(levels: [Level?]) -> [Level?] {
+  claim result.size <= levels.size and result == levels[..result.size]
+
   some(some(last)) = levels.last_where(level => level is not none) else return levels
   var end = levels.size, previous = last
   for index, entry in levels {
