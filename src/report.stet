@@ -20,8 +20,9 @@ pub fn report(record: Record) -> Text {
 }
 
 fn rows(record: Record) -> List<List<Text>> {
-  // No band is left out.
+  // No band is left out, and each row is its own band's.
   claim result.size == 1 + record.bands.size
+  claim every at, band in record.bands { result[1 + at] == row(band, record.interval_us) }
 
   var lines = List<List<Text>>()
   lines.push(Column.all.map(column => "{column.title}"))
@@ -30,6 +31,17 @@ fn rows(record: Record) -> List<List<Text>> {
 }
 
 fn row(band: Band, interval_us: u32) -> List<Text> {
+  claim result.size == 7
+  claim cell(result, :frequency) == "{band.hz}"
+  claim cell(result, :lost) == "{band.levels.count(level => level is none)}"
+
+  // A band shows its estimate, or else no time and the reason why.
+  claim match analyze(band.levels, interval_us).verdict {
+    :estimated(estimate) => cell(result, :decay_time) == estimate.seconds.to_fixed(3)
+    :rejected(reason) =>
+      cell(result, :decay_time) == "-" and cell(result, :basis) == "rejected: {reason.message}"
+  }
+
   found = analyze(band.levels, interval_us)
   Column.all.map(column => match column {
     :frequency => "{band.hz}"
@@ -41,6 +53,8 @@ fn row(band: Band, interval_us: u32) -> List<Text> {
     :basis => basis(found.verdict, interval_us)
   })
 }
+
+spec fn cell(cells: [Text], column: Column) -> Str { cells.get(Int(column)) else "" }
 
 fn decay_time(verdict: Verdict) -> Text {
   if verdict is :estimated(estimate) { estimate.seconds.to_fixed(3) } else { unknown }
