@@ -36,6 +36,24 @@ test "a header that only the old unpacker accepts is a disagreement" {
   expect read_record("RDR0") fails Disagreement.header
 }
 
+test "both unpackers refuse a header that's wrong, even with a good CRC" {
+  expect read_record(forged_header("RDR1", 1, 1, 1)).bands == [Band { hz: 500, levels: [none] }]
+  expect read_record(forged_header("RDR2", 1, 1, 1)) fails BadHeader {}
+  expect read_record(forged_header("RDR1", 0, 1, 1)) fails BadHeader {}
+  expect read_record(forged_header("RDR1", 1, 0, 1)) fails BadHeader {}
+  expect read_record(forged_header("RDR1", 1, 1, 0)) fails BadHeader {}
+}
+
+fn forged_header(magic: Str, interval_us: u32, length: u16, band_count: u8) -> List<u8> {
+  var header = copy magic.bytes
+  header.put_be32(interval_us)
+  header.put_be16(length)
+  header.push(band_count)
+  for _ in 0..band_count { header.put_be16(500) }
+  header.put_be32(crc.crc32(0, header))
+  header
+}
+
 type Damage = overwrite(u8) | insert(u8) | drop | truncate
 
 test "the two unpackers agree on damaged files" (damages: List<(u8, Damage)>) {

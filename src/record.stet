@@ -1,6 +1,7 @@
 // Unpacks a room decay record. legacy/FORMAT.md describes the bytes.
 import crc
 import cursor
+import ./format
 import ./levels { Level, Stored, rebuild }
 
 const magic = "RDR1"
@@ -37,6 +38,9 @@ pub fn unpack(file: [u8]) -> Record {
 pub fn Band.lost_count(self) -> Int { @levels.count(level => level is none) }
 
 fn read_header(file: [u8]) -> Header {
+  claim succeeds == format.has_header(file)
+  claim if succeeds { result.is_that_of(file) }
+
   var input = cursor.new(file)
   if input.bytes(magic.size) != magic.bytes { fail BadHeader {} }
   interval_us = input.be32()
@@ -49,6 +53,14 @@ fn read_header(file: [u8]) -> Header {
   expected = crc32(file[..input.position()])
   if input.be32() != expected { fail BadHeader {} }
   Header { interval_us, length, frequencies, size: input.position() }
+}
+
+spec fn Header.is_that_of(self, file: [u8]) -> Bool {
+  @interval_us == format.interval_us(file)
+    and @length == format.length(file)
+    and @size == format.header_size(file)
+    and @frequencies.size == format.band_count(file)
+    and every band, hz in @frequencies { hz == format.hz(file, band) }
 }
 
 // Returns what each band holds, and how many bytes were skipped. A moment that no sound byte speaks
@@ -74,6 +86,12 @@ fn read_runs(runs: [u8], header: Header) -> (List<List<Stored>>, Size) {
 }
 
 fn read_full_value(bytes: [u8]) -> FullValue? {
+  claim if result is some(full) {
+    format.first_run(bytes) == full.run()
+  } else {
+    format.first_run(bytes) is none
+  }
+
   if bytes.size < full_value_size or bytes[0] != marker { return none }
   if bytes.be32(11) != crc32(bytes[..11]) { return none }
   FullValue {
@@ -83,6 +101,10 @@ fn read_full_value(bytes: [u8]) -> FullValue? {
     count: bytes[6],
     checksum: try bytes.be32(7),
   }
+}
+
+spec fn FullValue.run(self) -> format.Run {
+  format.Run { band: @band, index: @index, level: @level, count: @count, checksum: @checksum }
 }
 
 fn FullValue.end(self) -> Int { @index + 1 + @count }
@@ -95,6 +117,7 @@ fn FullValue.belongs(self, header: Header, last_end: (Int, Int)) -> Bool {
 // Returns a run's differences as far as they're known to be undamaged.
 fn sound_differences(rest: [u8], full: FullValue) -> [u8] {
   claim result.size <= rest.size and result == rest[..result.size]
+  claim result.size == format.sound_count(rest, full.count, full.checksum)
   claim every byte in result { byte.count_ones() % 2 == 1 }
 
   differences = rest.slice(0, full.count) else return []
@@ -108,6 +131,9 @@ fn sound_differences(rest: [u8], full: FullValue) -> [u8] {
 // Parity misses half of all garbled bytes, so damage may start before the byte that shows it. The
 // CRC vouches for the other bytes if replacing this one alone could satisfy it.
 fn is_only_damage(differences: [u8], suspect: Size, checksum: u32) -> Bool {
+  require suspect < differences.size
+  claim result == format.is_confined(differences, suspect, checksum)
+
   if not differences[suspect + 1..].all(has_odd_parity) { return false }
   var trial = copy differences
   for byte in u8(0)..=0xFF {
@@ -118,6 +144,11 @@ fn is_only_damage(differences: [u8], suspect: Size, checksum: u32) -> Bool {
   false
 }
 
-fn step(difference: u8) -> i8 { i8(difference & 0x7F) - step_bias }
+fn step(difference: u8) -> i8 {
+  claim result == format.step(difference)
+
+  i8(difference & 0x7F) - step_bias
+}
+
 fn has_odd_parity(byte: u8) -> Bool { byte.count_ones() % 2 == 1 }
 fn crc32(bytes: [u8]) -> u32 { crc.crc32(0, bytes) }
