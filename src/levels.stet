@@ -37,7 +37,7 @@ fn next_level(previous: Level?, entry: Stored) -> Level? {
 
 // A full value is always used. A difference is used if the level before it was, and their sum is in
 // range.
-spec fn is_rebuilt(stored: [Stored], levels: [Level?], at: Int) -> Bool {
+pub spec fn is_rebuilt(stored: [Stored], levels: [Level?], at: Int) -> Bool {
   match stored[at] {
     :full(level) => levels[at] == level
     :difference(step)

@@ -1,8 +1,10 @@
 // Unpacks a room decay record. legacy/FORMAT.md describes the bytes.
+part proofs/record
+
 import crc
 import cursor
 import ./format
-import ./levels { Level, Stored, rebuild }
+import ./levels { Level, Stored, is_rebuilt, rebuild }
 
 const magic = "RDR1"
 const marker: u8 = 0xFF
@@ -25,14 +27,42 @@ type Header { interval_us: u32, length: Size, frequencies: List<u16>, size: Size
 type FullValue { band: Size, index: Size, level: Level, count: Size, checksum: u32 }
 
 pub fn unpack(file: [u8]) -> Record {
+  claim succeeds == format.has_header(file)
+  claim if succeeds {
+    result.interval_us == format.interval_us(file)
+      and result.bands.size == format.band_count(file)
+      and every at, band in result.bands { band.is_that_of(file, at) }
+  }
+
   header = read_header(file) catch cursor.Error(_) { fail BadHeader {} }
   (stored, skipped_bytes) = read_runs(file[header.size..], header)
+  prove every band, entries in stored { are_levels_of(rebuild(entries), file, band) } by {
+    prove every index, level in rebuild(entries) {
+      is_level(level, format.level_at(file, band, index))
+    } by {
+      rebuilds_the_level(file[header.size..], header, band, entries, rebuild(entries), index)
+    }
+  }
+
   bands = List.filled_by(stored.size, band => Band {
     hz: header.frequencies[band],
     levels: rebuild(stored[band]),
   })
 
   Record { interval_us: header.interval_us, bands, skipped_bytes }
+}
+
+spec fn Band.is_that_of(self, file: [u8], band: Int) -> Bool {
+  @hz == format.hz(file, band) and are_levels_of(@levels, file, band)
+}
+
+spec fn are_levels_of(levels: [Level?], file: [u8], band: Int) -> Bool {
+  levels.size == format.length(file)
+    and every index, level in levels { is_level(level, format.level_at(file, band, index)) }
+}
+
+spec fn is_level(level: Level?, expected: Int?) -> Bool {
+  if level is some(tenths) { expected == Int(tenths) } else { expected is none }
 }
 
 pub fn Band.lost_count(self) -> Int { @levels.count(level => level is none) }
@@ -66,14 +96,34 @@ spec fn Header.is_that_of(self, file: [u8]) -> Bool {
 // Returns what each band holds, and how many bytes were skipped. A moment that no sound byte speaks
 // for counts as damaged.
 fn read_runs(runs: [u8], header: Header) -> (List<List<Stored>>, Size) {
+  claim result.0.size == header.frequencies.size
+  claim every band, entries in result.0 { is_stored_band(entries, runs, header, band) }
+
   var stored = List.filled(header.frequencies.size, List.filled(header.length, Stored.damaged))
   var at = 0, skipped_bytes = 0, last_end = (0, 0)
   while at < runs.size {
+    invariant 0 <= at <= runs.size and stored.size == header.frequencies.size
+    invariant every entries in stored { entries.size == header.length }
+    invariant every band, entries in stored {
+      every index, entry in entries {
+        is_read_so_far(entry, runs, header, at, last_end, band, index)
+      }
+    }
+
     if read_full_value(runs[at..]) is some(full) and full.belongs(header, last_end) {
       differences = sound_differences(runs[at + full_value_size..], full)
-      edit band = stored[full.band]
-      band[full.index] = :full(full.level)
-      for offset, byte in differences { band[full.index + 1 + offset] = :difference(step(byte)) }
+      spec earlier = stored
+      store_run(edit stored[full.band], full, differences)
+      prove every band, entries in stored {
+        every index, entry in entries {
+          if full.run().covers(band, index) {
+            is_stored(entry, runs, at, index)
+          } else {
+            entry == earlier[band][index]
+          }
+        }
+      }
+
       last_end = (full.band, full.end())
       at += full_value_size + differences.size
     } else {
@@ -84,6 +134,46 @@ fn read_runs(runs: [u8], header: Header) -> (List<List<Stored>>, Size) {
 
   (stored, skipped_bytes)
 }
+
+fn store_run(edit band: List<Stored>, full: FullValue, differences: [u8]) {
+  claim band.size == old band.size
+  claim every index, entry in band {
+    if index == full.index {
+      entry == :full(full.level)
+    } else if full.index < index <= full.index + differences.size {
+      entry is :difference(size) and size == format.step(differences[index - full.index - 1])
+    } else {
+      entry == (old band)[index]
+    }
+  }
+
+  band[full.index] = :full(full.level)
+  for offset, byte in differences { band[full.index + 1 + offset] = :difference(step(byte)) }
+}
+
+// Each entry comes from the run that covers its own band and time.
+spec fn is_stored_band(entries: [Stored], runs: [u8], header: Header, band: Int) -> Bool {
+  entries.size == header.length and every index, entry in entries {
+    is_stored(entry, runs, format.find_run(runs, header.search(), band, index), index)
+  }
+}
+
+// The entry is what the run at `found` holds for this time, and is damaged if there's no such run.
+spec fn is_stored(entry: Stored, runs: [u8], found: Int?, index: Int) -> Bool {
+  at = found else return entry is :damaged
+  if not (0 <= at < runs.size) { return false }
+  run = format.first_run(runs[at..]) else return false
+  steps = index - run.index
+  if steps == 0 {
+    entry is :full(level) and level == run.level
+  } else if 0 < steps <= format.sound_count(runs[at + 15..], run.count, run.checksum) {
+    entry is :difference(size) and size == format.step(runs[at + 14 + steps])
+  } else {
+    entry is :damaged
+  }
+}
+
+spec fn Header.search(self) -> format.Search { format.search_for(@frequencies.size, @length) }
 
 fn read_full_value(bytes: [u8]) -> FullValue? {
   claim if result is some(full) {

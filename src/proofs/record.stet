@@ -1,0 +1,61 @@
+part of record
+
+// Before the last run's end an entry is final. After it, it's untouched, and its run is still
+// ahead.
+spec fn is_read_so_far(
+  entry: Stored,
+  runs: [u8],
+  header: Header,
+  at: Int,
+  last_end: (Int, Int),
+  band: Int,
+  index: Int,
+) -> Bool {
+  found = format.find_run(runs, header.search(), band, index)
+  if band < last_end.0 or (band == last_end.0 and index < last_end.1) {
+    return is_stored(entry, runs, found, index)
+  }
+
+  rest = format.Search { ..header.search(), at, end_band: last_end.0, end_index: last_end.1 }
+  entry is :damaged and found == format.find_run(runs, rest, band, index)
+}
+
+proof fn rebuilds_the_level(
+  runs: [u8],
+  header: Header,
+  band: Int,
+  entries: [Stored],
+  levels: [Level?],
+  index: Int,
+) {
+  require is_stored_band(entries, runs, header, band)
+  require levels.size == entries.size, 0 <= index < levels.size
+  require every at in 0..entries.size { is_rebuilt(entries, levels, at) }
+  decreases index
+  claim is_level(levels[index], format.find_level(runs, header.search(), band, index))
+
+  prove is_rebuilt(entries, levels, index)
+  prove is_stored(entries[index], runs, format.find_run(runs, header.search(), band, index), index)
+
+  if index > 0 {
+    rebuilds_the_level(runs, header, band, entries, levels, index - 1)
+    finds_the_same_run(runs, header.search(), band, index, index - 1)
+  }
+}
+
+// Runs that count never overlap, so a difference is added to a level of its own run.
+proof fn finds_the_same_run(runs: [u8], search: format.Search, band: Int, index: Int, other: Int) {
+  decreases runs.size - search.at
+  claim if format.find_run(runs, search, band, index) is some(at)
+      and format.first_run(runs[at..]) is some(run)
+      and run.covers(band, other) {
+    format.find_run(runs, search, band, other) == at
+  }
+
+  if not (0 <= search.at < runs.size) { return }
+  if format.first_run(runs[search.at..]) is some(run) and search.accepts(run) {
+    finds_the_same_run(runs, search.after(runs, run), band, index, other)
+  } else {
+    finds_the_same_run(runs, format.Search { ..search, at: search.at + 1 }, band, index, other)
+  }
+}
