@@ -65,6 +65,29 @@ spec fn is_level(level: Level?, expected: Int?) -> Bool {
   if level is some(tenths) { expected == Int(tenths) } else { expected is none }
 }
 
+// Whatever the damage, no level is moved, made up, or built on a difference with bad parity. This
+// doesn't depend on how runs are searched for.
+pub proof fn every_level_has_a_source(file: [u8], band: Size, index: Size) {
+  claim if unpack(file) returns record
+      and record.bands.get(band) is some(found)
+      and found.levels.get(index) is some(some(level)) {
+    any at in 0..file.size { is_source(file[at..], band, index, level) }
+  }
+
+  finds_a_source(file, band, index)
+}
+
+// These bytes start with a sound full value of this band, and its differences lead to this level at
+// this time.
+spec fn is_source(bytes: [u8], band: Int, index: Int, level: Int) -> Bool {
+  run = format.first_run(bytes) else return false
+  end = 15 + index - run.index
+  run.covers(band, index)
+    and end <= bytes.size
+    and bytes[15..end].all(byte => format.is_difference(byte))
+    and level == run.level + bytes[15..end].sum(byte => format.step(byte))
+}
+
 pub fn Band.lost_count(self) -> Int { @levels.count(level => level is none) }
 
 fn read_header(file: [u8]) -> Header {

@@ -59,3 +59,26 @@ proof fn finds_the_same_run(runs: [u8], search: format.Search, band: Int, index:
     finds_the_same_run(runs, format.Search { ..search, at: search.at + 1 }, band, index, other)
   }
 }
+
+proof fn finds_a_source(file: [u8], band: Int, index: Int) {
+  claim if format.level_at(file, band, index) is some(level) {
+    any at in 0..file.size { is_source(file[at..], band, index, level) }
+  }
+
+  start = format.header_size(file)
+  search = format.search_for(format.band_count(file), format.length(file))
+  if start <= file.size and format.find_run(file[start..], search, band, index) is some(at) {
+    prove file[start..][at..] == file[start + at..]
+    adds_up_the_steps(file[start + at..], band, index)
+  }
+}
+
+proof fn adds_up_the_steps(bytes: [u8], band: Int, index: Int) {
+  require format.first_run(bytes) is some(run) and run.covers(band, index)
+  decreases index
+  claim if format.level_in_run(bytes, index) is some(level) { is_source(bytes, band, index, level) }
+
+  if format.first_run(bytes) is some(run) and index > run.index {
+    adds_up_the_steps(bytes, band, index - 1)
+  }
+}
