@@ -31,6 +31,11 @@ table Outcome | code: u8 {
   disagreed   | 4
 }
 
+// Only a record that has passed the comparison with the old unpacker is shown.
+claim before report(shown) { last read_record returned checked and checked == shown }
+claim before list_levels(shown) { last read_record returned checked and checked == shown }
+claim never uses record.unpack except [read_record]
+
 fn main() -> u8 {
   command = cli.read<Command>("decay") catch e { return cli.report(e) }
   run(command) catch e {
@@ -46,6 +51,11 @@ fn run(command: Command) -> u8 {
 }
 
 fn report_all(files: [cli.File]) -> u8 {
+  claim if succeeds {
+    print_file.calls.size == files.size
+      and every print_file(_, _) returned outcome { outcome.code <= result }
+  }
+
   var worst = Outcome.intact.code
   for file in files {
     title = printf.replace_control_chars("{file}")
@@ -58,6 +68,13 @@ fn report_all(files: [cli.File]) -> u8 {
 
 // Prints the file's record as `render` shows it. This fails only if the output can't be written.
 fn print_file(file: cli.File, render: fn(Record) -> Text) -> Outcome {
+  claim before io.write_stdout(_) { read_record returned _ }
+  claim if succeeds and result is :intact {
+    any read_record(_) returned checked {
+      checked.skipped_bytes == 0 and every band in checked.bands { not band.levels.has(none) }
+    }
+  }
+
   record = read_record(io.read(file.path())) catch e {
     return match e {
       io.Error(error) => complain(:unreadable, "{error.unquoted()}")

@@ -101,6 +101,37 @@ test "if the unpackers disagree, nothing is printed" with scenarios {
   })
 }
 
+test "a disagreement says which unpacker lost the level" with scenarios {
+  (size, theirs, message) =
+    each((53, old_unpacker.lost, "new: 3, old: lost"), (36, i16(3), "new: lost, old: 3"))
+  bands: List<OldBand> = [
+    OldBand { hz: 500, levels: [900, 897, 893] },
+    OldBand { hz: 1000, levels: [theirs, 0, -4] },
+  ]
+  OldUnpacker.unpack.answer_next(OldRecord { interval_us: 5000, bands })
+  with_tool(() => {
+    write_file("small", small_file()[..size])
+    expect run_command("unpack small") == CommandResult {
+      exit_code: 4,
+      stderr: "decay: small: the unpackers disagree on level 0 at 1000 Hz ({message})\n",
+    }
+  })
+}
+
+type FailingUnpacker {}
+
+FailingUnpacker is OldUnpacker {
+  fn unpack(self, _file: [u8]) -> OldRecord? { fail glue.LibraryError { message: "out of memory" } }
+}
+
+test "if the old unpacker fails, nothing is printed"
+    with scenarios, OldUnpacker = FailingUnpacker {} {
+  with_tool(() => {
+    expect run_command("report small")
+      == CommandResult { exit_code: 2, stderr: "decay: small: old unpacker: out of memory\n" }
+  })
+}
+
 fn hall_file() -> List<u8> {
   levels = Room {}.levels() + Room { noise_db: 60.0 }.levels()
   OldPacker.pack(rooms.interval_us, [500, 1000], levels.filter_map(level => level))
