@@ -99,3 +99,10 @@ test "both unpackers lose a run's levels once they leave the range" {
   run = Forged { band: 0, index: 0, level: 1999, differences: [0xC1, 0xC1, 0xBF] }  // +1, +1, -1
   expect read_record(header + run.bytes()).bands[0].levels == [1999, 2000, none, none]
 }
+
+test "both unpackers skip a full value that's out of range" {
+  (level, expected) =
+    each((2000, Level.of(2000)), (2001, none), (-2000, Level.of(-2000)), (-2001, none))
+  run = Forged { band: 0, index: 0, level: Near(level), differences: [] }
+  expect read_record(forged_header("RDR1", 1, 1, 1) + run.bytes()).bands[0].levels == [expected]
+}

@@ -17,6 +17,17 @@ test "a ragged cutoff is found to within 50 ms and 1.5 dB" {
     and 885 <= cutoff.steady_level <= 915
 }
 
+test "a slow build-up isn't part of the steady level" {
+  var levels = Room {}.levels()
+  for index in 0..45 { levels[index] = Level.of(675 + 5 * index) }
+  for index in 90..93 { levels[index] = 901 }
+  expect cutoff_of(levels) == Cutoff { index: 100, steady_level: 900 }
+}
+
+test "a bend more than 25 dB down doesn't move the cutoff" {
+  expect cutoff_of(Room {}.levels_with(226, 600, 648)) == Cutoff { index: 100, steady_level: 900 }
+}
+
 test "a click in the noise isn't taken for the source" {
   expect cutoff_of(Room {}.levels_with(700, 702, 1100)) == Cutoff { index: 100, steady_level: 900 }
 }

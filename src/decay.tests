@@ -118,6 +118,17 @@ test "a line has to fall, with an r² of 0.9 or more" {
   expect verdict_on_stretch([700, 700, 700, 700, 700]) is :rejected(:not_straight)
 }
 
+test "a dropout doesn't end the decay" {
+  expect estimate_of(Room {}.levels_with(250, 251, 300)) is Estimate { method: :t30, .. }
+}
+
+test "a decay has no stretch unless it gets to the bottom of it" {
+  cutoff = Cutoff { index: 100, steady_level: 900 }
+  points = surviving_points(Room {}.levels())
+  expect find_stretch(points[101..=275], cutoff, :t30) == points[125..275]
+  expect find_stretch(points[101..275], cutoff, :t30) is none
+}
+
 test "a decay that bends after 30 dB doesn't fall back to T20" {
   expect verdict_on(Room { ripple_db: 0.5 }.levels_with(250, 600, 600)) is :rejected(:not_straight)
 }
@@ -169,6 +180,14 @@ test "no gaps lead to a wrong estimate" (gaps: List<(Index, u8)>) {
   for (from, size) in gaps {
     for index in from..min(from + size, levels.size) { levels[index] = none }
     if verdict_on(levels) is :estimated(estimate) { expect estimate.percent_off(room) < 1.0 }
+  }
+}
+
+test "no gaps give a weak band an estimate" (gaps: List<(Index, u8)>, padded_from: Index) {
+  var levels = Room { noise_db: 55.1 }.levels_with(padded_from, 1000, 0)
+  for (from, size) in gaps {
+    for index in from..min(from + size, levels.size) { levels[index] = none }
+    expect verdict_on(levels) is :rejected(_)
   }
 }
 

@@ -153,6 +153,15 @@ test "report shows estimates and rejected bands" with scenarios {
   })
 }
 
+test "a file's name can't send control characters to the terminal" with scenarios {
+  name = "hall{Char(u8(27))}"
+  with_tool(() => {
+    write_file(name, hall_file())
+    expect run_command("report {name}")
+      == CommandResult { stdout: hall_report.replace("hall", `hall\x1b`) }
+  })
+}
+
 test "report goes on past a file that it can't read" with scenarios {
   with_tool(() => {
     write_file("hall", hall_file())

@@ -19,7 +19,12 @@ test "earlier levels make up for lost ones, but only within the last third" {
   expect noise_of(List.filled(30, none)) is none
 }
 
-test "the noise is that of the whole last tenth" { expect noise_of([300, 200, 200]) == 260 }
+test "the noise is that of the last tenth, no more and no less" {
+  var levels: List<Level?> = List.filled(100, 200)
+  levels[89] = 900
+  levels[90] = 300
+  expect background_noise(surviving_points(levels), 100) == 228
+}
 
 test "padding starts with a drop of 10 dB or more" {
   expect without_padding([410, 400, 300, 300]) == [410, 400]
