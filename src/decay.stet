@@ -57,6 +57,11 @@ pub fn analyze(recorded: [Level?], interval_us: u32) -> Analysis {
   claim (result.verdict is :rejected(:too_little_range))
     == (result.noise is some(low) and result.cutoff is some(high) and high.steady_level - low < 350)
 
+  // A band that lost no level is never rejected for damage.
+  claim if result.verdict is :rejected(:noise_damaged | :cutoff_damaged | :stretch_damaged) {
+    recorded.has(none)
+  }
+
   // A line is fitted only to levels that survived, each at its own time.
   claim before fit_line(fitted) {
     every point in fitted {
@@ -97,7 +102,9 @@ pub fn analyze(recorded: [Level?], interval_us: u32) -> Analysis {
     }
   }
 
-  Analysis { noise, cutoff, verdict: :rejected(:stretch_damaged) }
+  // With nothing lost, a curve that has no stretch isn't falling steadily into the noise.
+  reason: Rejection = if levels.has(none) { :stretch_damaged } else { :not_straight }
+  Analysis { noise, cutoff, verdict: :rejected(reason) }
 }
 
 // What a band's levels have to hold for it to get this estimate.

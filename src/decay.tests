@@ -133,6 +133,12 @@ test "a decay that bends after 30 dB doesn't fall back to T20" {
   expect verdict_on(Room { ripple_db: 0.5 }.levels_with(250, 600, 600)) is :rejected(:not_straight)
 }
 
+test "an intact curve that jumps in and out of the noise isn't called damaged" {
+  jumps: List<Level?> = [-2000, 2000, 2000, -1680, -1680, -1787, -1894, -2000, -2000, -2000]
+  rise: List<Level?> = [-1697, -1394, -1090, -787, -483, -180, 123, 427, 730, 1034]
+  expect verdict_on(List.filled(10, Level.of(1827)) + jumps + rise) is :rejected(:not_straight)
+}
+
 test "one lost run leaves the estimate alone, unless it hides the cutoff" {
   room = Room {}
   for from in 0..=room.length - 32 {
