@@ -94,7 +94,6 @@ pub fn analyze(recorded: [Level?], interval_us: u32) -> Analysis {
   }
 
   decay = decay_of(points, cutoff, noise)
-  prove skips_no_survivor(levels, decay)
   for method in Method.all {
     if method.has_room_in(range) and find_stretch(decay, cutoff, method) is some(stretch) {
       proof counts_its_survivors(levels, stretch)

@@ -34,9 +34,6 @@ proof fn rebuilds_the_level(
   decreases index
   claim is_level(levels[index], format.find_level(runs, header.search(), band, index))
 
-  prove is_rebuilt(entries, levels, index)
-  prove is_stored(entries[index], runs, format.find_run(runs, header.search(), band, index), index)
-
   if index > 0 {
     rebuilds_the_level(runs, header, band, entries, levels, index - 1)
     finds_the_same_run(runs, header.search(), band, index, index - 1)
@@ -68,7 +65,6 @@ proof fn finds_a_source(file: [u8], band: Int, index: Int) {
   start = format.header_size(file)
   search = format.search_for(format.band_count(file), format.length(file))
   if start <= file.size and format.find_run(file[start..], search, band, index) is some(at) {
-    prove file[start..][at..] == file[start + at..]
     adds_up_the_steps(file[start + at..], band, index)
   }
 }
