@@ -154,11 +154,11 @@ test "report shows estimates and rejected bands" with scenarios {
 }
 
 test "a file's name can't send control characters to the terminal" with scenarios {
-  name = "hall{Char(u8(27))}"
+  name = "hall{Char(u8(27))}\tb"  // std/cli escapes the first of these, but not the tab.
   with_tool(() => {
     write_file(name, hall_file())
-    expect run_command("report {name}")
-      == CommandResult { stdout: hall_report.replace("hall", `hall\x1b`) }
+    expect run_command("report '{name}'")
+      == CommandResult { stdout: hall_report.replace("hall", "hall\\x1b\u{FFFD}b") }
   })
 }
 
