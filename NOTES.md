@@ -7,6 +7,11 @@
   the point where the decay sinks into the noise.
 - **How much range is "enough"?** The figures are those of ISO 3382: 35 dB for an estimate from a
   fall of 20 dB (T20), and 45 dB for one from a fall of 30 dB (T30).
+- **Are the lab's files padded, and how?** Padding that varies, or that starts less than 10 dB below
+  the curve, is taken for noise, and makes the range look larger than it is.
+- **Can one file hold parts of two records?** A run doesn't say which record it's from. If a record
+  is cut short and another follows it, both unpackers fill in the rest from the second. The file is
+  reported as damaged, but those levels are used.
 
 ## Rules that must always hold
 1. Every level that's printed or used is the old unpacker's, to the tenth of a decibel. If the two
@@ -18,7 +23,7 @@
 
 ## Other rules
 - What counts as damage, and which levels it loses, is in legacy/FORMAT.md. Nothing is repaired.
-- A band needs 30 levels, and a stretch needs 5.
+- A band needs 30 levels, not counting padding, and a stretch needs 5 that survived.
 - If a curve ends at one unchanging level, which it only ever reaches by a drop of 10 dB or more,
   that ending is padding, and isn't measured. A drop across a gap counts. If the curve ever reaches
   that level in any other way, the ending is noise.
@@ -30,4 +35,5 @@
 - A band is rejected if a level within 5 of its cutoff is lost.
 - A stretch with over a third of its levels lost isn't used. T30 then falls back to T20.
 - A band is rejected if its line has r² below 0.9. That doesn't fall back to T20.
+- A band that lost no level is never rejected for damage. If it has no stretch, it isn't straight.
 - Bytes that belong to no run count as damage, even if no level was lost.
