@@ -196,6 +196,15 @@ test "a disagreement outranks a later file that's unreadable" with scenarios {
   })
 }
 
+test "a disagreement outranks output that's lost later" with scenarios {
+  OldUnpacker.unpack.answer_next(none)
+  with_tool(() => {
+    process = start_command("report small small")
+    process.close_output()
+    expect process.wait_for_exit(1m) == 4
+  })
+}
+
 test "a damaged difference in the stretch doesn't change the estimate" with scenarios {
   var file = hall_file()
   file[19 + 5 * 46 + 15] ^= 0x40  // This would add 6.4 dB to level 161 and the rest of its run.
