@@ -37,6 +37,9 @@ claim before list_levels(shown) { last read_record returned checked and checked 
 claim never uses record.unpack except [read_record]
 
 fn main() -> u8 {
+  // Whatever happens later, no file's outcome is hidden by a lower code.
+  claim every print_file(_, _) returned outcome { outcome.code <= result }
+
   command = cli.read<Command>("decay") catch e { return cli.report(e) }
   run(command) catch e {
     io.report(Outcome.output_lost.code, "decay: output was lost: {e}")
