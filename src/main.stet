@@ -41,12 +41,6 @@ fn main() -> u8 {
   claim every print_file(_, _) returned outcome { outcome.code <= result }
 
   command = cli.read<Command>("decay") catch e { return cli.report(e) }
-  run(command) catch e {
-    io.report(Outcome.output_lost.code, "decay: output was lost: {e}")
-  }
-}
-
-fn run(command: Command) -> u8 {
   match command {
     :report(files) => report_all(files)
     :unpack(file) => print_file(file, list_levels).code
@@ -54,25 +48,24 @@ fn run(command: Command) -> u8 {
 }
 
 fn report_all(files: [cli.File]) -> u8 {
-  claim if succeeds {
-    print_file.calls.size == files.size
-      and every print_file(_, _) returned outcome { outcome.code <= result }
-  }
+  // No file is left out while there's somewhere to print it.
+  claim print_file.calls.size == files.size or print_file returned :output_lost
 
   var worst = Outcome.intact.code
   for file in files {
     title = printf.replace_control_chars("{file}")
     outcome = print_file(file, record => "{title}\n{report(record)}\n")
     worst = max(worst, outcome.code)
+    if outcome is :output_lost { break }
   }
 
   worst
 }
 
-// Prints the file's record as `render` shows it. This fails only if the output can't be written.
+// Prints the file's record as `render` shows it.
 fn print_file(file: cli.File, render: fn(Record) -> Text) -> Outcome {
   claim before io.write_stdout(_) { read_record returned _ }
-  claim if succeeds and result is :intact {
+  claim if result is :intact {
     any read_record(_) returned checked {
       checked.skipped_bytes == 0 and every band in checked.bands { not band.levels.has(none) }
     }
@@ -88,7 +81,7 @@ fn print_file(file: cli.File, render: fn(Record) -> Text) -> Outcome {
     }
   }
 
-  io.write_stdout(render(record))
+  io.write_stdout(render(record)) catch e { return complain(:output_lost, "output was lost: {e}") }
   lost = record.bands.sum(band => band.lost_count())
   if lost == 0 and record.skipped_bytes == 0 { return :intact }
   losses = "{lost.with_noun("level", "levels")} lost"

@@ -86,6 +86,16 @@ test "lost output exits with 3" with scenarios {
   })
 }
 
+test "report reads no more files once its output is lost" with scenarios {
+  with_tool(() => {
+    process = start_command("report small small")
+    process.close_output()
+    expect process.wait_for_exit(1m) == 3
+  })
+
+  expect OldUnpacker.unpack.calls.size == 1
+}
+
 test "if the unpackers disagree, nothing is printed" with scenarios {
   bands: List<OldBand> = [
     OldBand { hz: 500, levels: [900, 897, 893] },
