@@ -227,3 +227,19 @@ test "a damaged difference in the stretch doesn't change the estimate" with scen
     }
   })
 }
+
+// A record of other bands, in a room that rings for a third as long as the hall.
+fn booth_file() -> List<u8> {
+  levels = Room { seconds: 0.5 }.levels().filter_map(level => level)
+  OldPacker.pack(rooms.interval_us, [4000, 8000], levels + levels)
+}
+
+test "a band that was cut off doesn't get the next record's estimate" with scenarios {
+  with_tool(() => {
+    write_file("hall", hall_file()[..1467] + booth_file())  // The first band ends there.
+    result = run_command("report hall")
+    expect result.exit_code == 1
+    expect result.stdout.lines()[3]
+      == "1000  1000         -         -         -      -  rejected: damage hides the noise"
+  })
+}
