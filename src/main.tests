@@ -243,3 +243,17 @@ test "a band that was cut off doesn't get the next record's estimate" with scena
       == "1000  1000         -         -         -      -  rejected: damage hides the noise"
   })
 }
+
+// The cut is anywhere after the hall's header, and the bytes before the next record are any.
+type Cut = Int where 19 <= it <= 2915
+
+test "another record never changes a record's report" (cut: Cut, between: List<u8>) with scenarios {
+  first = concat([hall_file()[..cut], between])
+  with_tool(() => {
+    write_file("hall", first)
+    alone = run_command("report hall")
+    write_file("hall", first + booth_file())
+    joined = run_command("report hall")
+    expect joined.stdout == alone.stdout and joined.exit_code == 1
+  })
+}
