@@ -10,15 +10,16 @@
 - **Are the lab's files padded, and how?** Padding that varies, or that starts less than 10 dB below
   the curve, is taken for noise, and makes the range look larger than it is.
 - **Can one file hold parts of two records?** A run doesn't say which record it's from. If a record
-  is cut short and another follows it, both unpackers fill in the rest from the second. The file is
-  reported as damaged, but those levels are used.
+  is cut short and another follows it, the old unpacker fills in the rest from the second, and so does
+  `unpack`, to match it. `report` stops at the second header. Should both unpackers stop there too? If
+  that header is damaged as well, nothing shows the join, and `report` uses those levels.
 
 ## Rules that must always hold
 1. Every level that's printed or used is the old unpacker's, to the tenth of a decibel. If the two
    readers disagree about anything in a file, I get no results from that file.
 2. A band without enough range above the noise gets no estimate.
 3. After a damaged difference, nothing is used until the next full value.
-4. Damage never moves a later level to another time or another band.
+4. Within a record, damage never moves a later level to another time or another band.
 5. Every band is reported, with an estimate or with the reason why it has none.
 
 ## Other rules
@@ -36,4 +37,4 @@
 - A stretch with over a third of its levels lost isn't used. T30 then falls back to T20.
 - A band is rejected if its line has r² below 0.9. That doesn't fall back to T20.
 - A band that lost no level is never rejected for damage. If it has no stretch, it isn't straight.
-- Bytes that belong to no run count as damage, even if no level was lost.
+- Bytes that belong to no run count as damage, even if no level was lost. So does a second record.

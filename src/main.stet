@@ -10,7 +10,7 @@ import system
 import ./checked { Disagreement, read_record }
 import ./listing { list_levels }
 import ./old_unpacker
-import ./record { BadHeader, Record }
+import ./record { BadHeader, Record, first_record }
 import ./report { report }
 
 // Reads packed measurements of how sound fades in a room.
@@ -31,6 +31,10 @@ table Outcome | code: u8 {
   disagreed   | 4
 }
 
+// How much of a file is unpacked. A listing has to match the old unpacker's, which reads it all,
+// but an estimate mustn't use another record's levels.
+type Extent = whole_file | first_record
+
 // Only a record that has passed the comparison with the old unpacker is shown.
 claim before report(shown) { last read_record returned checked and checked == shown }
 claim before list_levels(shown) { last read_record returned checked and checked == shown }
@@ -38,12 +42,12 @@ claim never uses record.unpack except [read_record]
 
 fn main() -> u8 {
   // Whatever happens later, no file's outcome is hidden by a lower code.
-  claim every print_file(_, _) returned outcome { outcome.code <= result }
+  claim every print_file(_, _, _) returned outcome { outcome.code <= result }
 
   command = cli.read<Command>("decay") catch e { return cli.report(e) }
   match command {
     :report(files) => report_all(files)
-    :unpack(file) => print_file(file, list_levels).code
+    :unpack(file) => print_file(file, :whole_file, list_levels).code
   }
 }
 
@@ -54,7 +58,7 @@ fn report_all(files: [cli.File]) -> u8 {
   var worst = Outcome.intact.code
   for file in files {
     title = printf.replace_control_chars("{file}")
-    outcome = print_file(file, record => "{title}\n{report(record)}\n")
+    outcome = print_file(file, :first_record, record => "{title}\n{report(record)}\n")
     worst = max(worst, outcome.code)
     if outcome is :output_lost { break }
   }
@@ -63,15 +67,21 @@ fn report_all(files: [cli.File]) -> u8 {
 }
 
 // Prints the file's record as `render` shows it.
-fn print_file(file: cli.File, render: fn(Record) -> Text) -> Outcome {
+fn print_file(file: cli.File, extent: Extent, render: fn(Record) -> Text) -> Outcome {
   claim before io.write_stdout(_) { read_record returned _ }
   claim if result is :intact {
-    any read_record(_) returned checked {
-      checked.skipped_bytes == 0 and every band in checked.bands { not band.levels.has(none) }
+    any read_record(given) returned checked {
+      (any io.read returned contents { contents == given })
+        and checked.skipped_bytes == 0
+        and every band in checked.bands { not band.levels.has(none) }
     }
   }
 
-  record = read_record(io.read(file.path())) catch e {
+  (record, unread_bytes) = {
+    bytes = io.read(file.path())
+    wanted = if extent is :first_record { first_record(bytes) } else { bytes[..] }
+    (read_record(wanted), bytes.size - wanted.size)
+  } catch e {
     return match e {
       io.Error(error) => complain(:unreadable, "{error.unquoted()}")
       BadHeader(_) => complain(:unreadable, "{file}: not a decay record, or its header is damaged")
@@ -83,9 +93,10 @@ fn print_file(file: cli.File, render: fn(Record) -> Text) -> Outcome {
 
   io.write_stdout(render(record)) catch e { return complain(:output_lost, "output was lost: {e}") }
   lost = record.bands.sum(band => band.lost_count())
-  if lost == 0 and record.skipped_bytes == 0 { return :intact }
+  skipped = record.skipped_bytes + unread_bytes
+  if lost == 0 and skipped == 0 { return :intact }
   losses = "{lost.with_noun("level", "levels")} lost"
-  skips = "{record.skipped_bytes.with_noun("byte", "bytes")} skipped"
+  skips = "{skipped.with_noun("byte", "bytes")} skipped"
   complain(:damaged, "{file}: damaged, with {losses} and {skips}")
 }
 

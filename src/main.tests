@@ -239,6 +239,7 @@ test "a band that was cut off doesn't get the next record's estimate" with scena
     write_file("hall", hall_file()[..1467] + booth_file())  // The first band ends there.
     result = run_command("report hall")
     expect result.exit_code == 1
+    expect result.stderr == "decay: hall: damaged, with 1,000 levels lost and 2,915 bytes skipped\n"
     expect result.stdout.lines()[3]
       == "1000  1000         -         -         -      -  rejected: damage hides the noise"
   })

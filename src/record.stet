@@ -90,6 +90,21 @@ spec fn is_source(bytes: [u8], band: Int, index: Int, level: Int) -> Bool {
 
 pub fn Band.lost_count(self) -> Int { @levels.count(level => level is none) }
 
+// Returns the bytes up to where another record starts. A run doesn't say which record it's from, so
+// `unpack`, like the old unpacker, fills in a record that was cut short from any that follows.
+pub fn first_record(file: [u8]) -> [u8] {
+  claim result.size <= file.size and result == file[..result.size]
+  claim every at in 1..result.size { not format.has_header(file[at..]) }
+  claim result.size == file.size or (result.size > 0 and format.has_header(file[result.size..]))
+
+  for at in 1..file.size {
+    _ = read_header(file[at..]) catch _ { continue }
+    return file[..at]
+  }
+
+  file
+}
+
 fn read_header(file: [u8]) -> Header {
   claim succeeds == format.has_header(file)
   claim if succeeds { result.is_that_of(file) }

@@ -14,6 +14,11 @@ expect_exit 1 "$PROGRAM" unpack small.rdr
 ./rdrunpack < small.rdr | diff - out
 expect_text err '2 levels lost'
 
+# A listing matches the old one even where that fills in a record from the next.
+{ head -c 36 small.rdr; ./rdrpack < small.txt; } > joined.rdr
+expect_exit 1 "$PROGRAM" unpack joined.rdr
+./rdrunpack < joined.rdr | diff - out
+
 expect_exit 2 "$PROGRAM" unpack missing
 expect_text err 'no such file or folder'
 
