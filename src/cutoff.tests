@@ -51,6 +51,10 @@ test "a bump or a dropout doesn't change the steady level" {
   expect cutoff_of(Room {}.levels_with(50, 52, 300))?.steady_level == 900
 }
 
+test "a dropout doesn't move the cutoff" {
+  expect cutoff_of(Room {}.levels_with(95, 97, 0)) == Cutoff { index: 100, steady_level: 900 }
+}
+
 test "a sound has to peak 10 dB above the noise" {
   silent = Room { steady_db: 0.0 }
   expect cutoff_of(silent.levels_with(50, 101, 400)) == Cutoff { index: 100, steady_level: 400 }

@@ -122,6 +122,11 @@ test "a dropout doesn't end the decay" {
   expect estimate_of(Room {}.levels_with(250, 251, 300)) is Estimate { method: :t30, .. }
 }
 
+test "a dropout before the stretch doesn't cost a band its range" {
+  impulse = Room { noise_db: 54.0, source_off: 0 }
+  expect estimate_of(impulse.levels_with(10, 12, 0)).percent_off(impulse) < 2.0
+}
+
 test "a decay has no stretch unless it gets to the bottom of it" {
   cutoff = Cutoff { index: 100, steady_level: 900 }
   points = surviving_points(Room {}.levels())
