@@ -55,6 +55,21 @@ test "a dropout doesn't move the cutoff" {
   expect cutoff_of(Room {}.levels_with(95, 97, 0)) == Cutoff { index: 100, steady_level: 900 }
 }
 
+test "no one or two levels move the cutoff by over 25 ms, or the steady level by over 0.5 dB" (
+  level: Level,
+) {
+  width = each(1, 2)
+  room = Room { seconds: each(0.3, 1.5), length: 300 }
+  whole = room.levels()
+  for at in 0..=room.length - width {
+    var levels = copy whole
+    for index in at..at + width { levels[index] = level }
+    expect cutoff_of(levels) is some(cutoff)
+      and 95 <= cutoff.index <= 105
+      and 895 <= cutoff.steady_level <= 905
+  }
+}
+
 test "a sound has to peak 10 dB above the noise" {
   silent = Room { steady_db: 0.0 }
   expect cutoff_of(silent.levels_with(50, 101, 400)) == Cutoff { index: 100, steady_level: 400 }
