@@ -31,8 +31,9 @@
 - If some of the last tenth is lost, earlier levels make up the number for the noise, as far back as
   the last third. If that isn't enough, the band is rejected.
 - A sound has to peak 10 dB above the noise, and then fade, to have a cutoff. Of several, the loudest
-  is measured. Clicks of one or two levels don't count. Within a sound, a click is a level that's
-  over 3 dB above the sound's highest median of five levels.
+  is measured.
+- Clicks and dropouts of one or two levels don't count toward the cutoff or the steady level. Those
+  are levels over 3 dB from the median of the five around them.
 - A band is rejected if a level within 5 of its cutoff is lost.
 - A stretch with over a third of its levels lost isn't used. T30 then falls back to T20.
 - A band is rejected if its line has r² below 0.9. That doesn't fall back to T20.

@@ -8,8 +8,8 @@ const least_signal = 100
 // The search follows the decay this far, so that a bend lower down can't move the cutoff.
 const search_depth = 250
 
-// A level that's more than this above a sound's smoothed peak is a click.
-const peak_margin = 30
+// A level that's further than this from its smoothed one is a click or a dropout.
+const outlier_margin = 30
 
 // `steady_level` is the level while the source was on.
 pub data Cutoff { index: Size, steady_level: Level }
@@ -38,12 +38,13 @@ fn loudest_sound(points: [Point], noise: Level) -> List<Point>? {
   usual = median(rise.map(point => point.smoothed))
   build_up =
     rise.find_where(point => point.smoothed >= usual) else panic("the median is one of them")
-  points[onset + build_up..=last].map(point => without_click(point, peak))
+  points[onset + build_up..=last].map(without_outlier)
 }
 
-// A click at the start of a short sound would otherwise pass for its steady level.
-fn without_click(point: Point, peak: Int) -> Point {
-  if point.level - peak > peak_margin { Point { ..point, level: point.smoothed } } else { point }
+// A click or a dropout would otherwise pull the corner, or pass for a short sound's steady level.
+fn without_outlier(point: Point) -> Point {
+  is_outlier = (point.level - point.smoothed).abs() > outlier_margin
+  if is_outlier { Point { ..point, level: point.smoothed } } else { point }
 }
 
 // Fits a level line that turns into a falling one, by least squares, and returns the position of
