@@ -83,6 +83,11 @@ test "of two bursts, the louder is measured" {
   expect estimate_of(soft.levels() + loud.levels()).percent_off(loud) < 1.0
 }
 
+test "a second burst, before the first is down in the noise, doesn't move the stretch" {
+  second = Room { steady_db: 88.0, seconds: 0.5, source_on: 450, source_off: 550 }
+  expect estimate_of(Room {}.levels_over(second)) == estimate_of(Room {}.levels())
+}
+
 test "a curve that isn't a usable decay is rejected, with the reason" {
   expect verdict_on([]) is :rejected(:too_short)
   expect verdict_on(Room { length: 29 }.levels()) is :rejected(:too_short)

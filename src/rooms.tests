@@ -16,21 +16,33 @@ pub data Room {
   length: Size = 1000,
 }
 
-pub fn Room.levels(self) -> List<Level?> {
-  var rng = random.new(@seed)
-  List.filled_by(@length, index => {
-    faded_for = F64(max(index - @source_off, 0)) * F64(interval_us) / 1e6
-    source = if index < @source_on { 0.0 } else { energy(@steady_db - 60.0 * faded_for / @seconds) }
-    db = 10.0 * (source + energy(@noise_db)).log10() + @ripple_db * (2.0 * rng.float() - 1.0)
-    Level.of((10.0 * db).round().to_int() else panic("a level is finite"))
-  })
-}
+pub fn Room.levels(self) -> List<Level?> { @levels_from(index => @sound_at(index)) }
 
 // Returns the levels with those in from..to replaced.
 pub fn Room.levels_with(self, from: Int, to: Int, replacement: Level?) -> List<Level?> {
   var levels = @levels()
   for index in from..to { levels[index] = replacement }
   levels
+}
+
+// Returns the levels with another sound heard over them.
+pub fn Room.levels_over(self, other: Room) -> List<Level?> {
+  @levels_from(index => @sound_at(index) + other.sound_at(index))
+}
+
+fn Room.sound_at(self, index: Int) -> F64 {
+  faded_for = F64(max(index - @source_off, 0)) * F64(interval_us) / 1e6
+  if index < @source_on { 0.0 } else { energy(@steady_db - 60.0 * faded_for / @seconds) }
+}
+
+// Adds the room's noise and ripple to a sound's energy.
+fn Room.levels_from(self, sound_at: fn(Int) -> F64) -> List<Level?> {
+  var rng = random.new(@seed)
+  List.filled_by(@length, index => {
+    ripple = @ripple_db * (2.0 * rng.float() - 1.0)
+    db = 10.0 * (sound_at(index) + energy(@noise_db)).log10() + ripple
+    Level.of((10.0 * db).round().to_int() else panic("a level is finite"))
+  })
 }
 
 fn energy(db: F64) -> F64 { F64(10).pow(db / 10.0) }
