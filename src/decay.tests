@@ -88,6 +88,29 @@ test "a second burst, before the first is down in the noise, doesn't move the st
   expect estimate_of(Room {}.levels_over(second)) == estimate_of(Room {}.levels())
 }
 
+// By index 300 the room is 5 dB below the end of its stretch.
+type Later = Int where 300 <= it <= 700
+type Softer = Int where 30 <= it <= 88
+
+test "no later sound moves the stretch" (source_on: Later, duration: u8, steady_db: Softer) {
+  room = Room { length: 1500 }
+  later = Room {
+    seconds: each(0.01, 1.5),
+    steady_db: F64(steady_db),
+    source_on,
+    source_off: source_on + duration,
+  }
+
+  verdict = verdict_on(room.levels_over(later))
+  if verdict is :estimated(estimate) {
+    expect estimate.first == 125
+      and estimate.last == if estimate.method is :t30 { 274 } else { 224 }
+  }
+
+  // A sound that starts sooner may count as noise, and cost the band some range.
+  if source_on >= 400 { expect verdict == verdict_on(room.levels()) }
+}
+
 test "a curve that isn't a usable decay is rejected, with the reason" {
   expect verdict_on([]) is :rejected(:too_short)
   expect verdict_on(Room { length: 29 }.levels()) is :rejected(:too_short)
