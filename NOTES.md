@@ -35,6 +35,8 @@
 - Clicks and dropouts of one or two levels don't count toward the cutoff or the steady level. Those
   are levels over 3 dB from the median of the five around them.
 - A band is rejected if a level within 5 of its cutoff is lost.
+- A curve has passed either end of a stretch once it stays below that level for as long as it takes
+  to fall 5 dB, and for at least 3 levels. No sound after that moves the stretch.
 - A stretch with over a third of its levels lost isn't used. T30 then falls back to T20.
 - A band is rejected if its line has r² below 0.9. That doesn't fall back to T20.
 - A band that lost no level is never rejected for damage. If it has no stretch, it isn't straight.

@@ -65,8 +65,24 @@ pub fn mean_level(points: [Point]) -> F64 {
 // Returns how many points come before a falling curve passes the threshold. A ragged curve passes
 // it several times. Ending a stretch at one of those would choose its end points by their errors
 // and tilt the line, so this counts the points that are above.
-pub fn crossing(points: [Point], threshold: Int) -> Size {
-  points.count(point => point.level > threshold)
+//
+// The count ends once `settling` points in a row aren't above. Any that rise after that belong to
+// another sound.
+pub fn crossing(points: [Point], threshold: Int, settling: Int) -> Size {
+  claim result <= points.size
+
+  var above: Size = 0, below_in_a_row = 0
+  for point in points {
+    if point.level > threshold {
+      above += 1
+      below_in_a_row = 0
+    } else {
+      below_in_a_row += 1
+      if below_in_a_row >= settling { break }
+    }
+  }
+
+  above
 }
 
 // Fits a line by least squares. Returns none if the levels are all the same.

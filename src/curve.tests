@@ -6,9 +6,10 @@ expect surviving_points([5, 5, none, none, 900, 900, 5]).all(point => point.smoo
 expect surviving_points([5, 5, 5, 900, 900, 900, 5, 5, 5])
   .all(point => point.smoothed == point.level)
 
-expect crossing([], 0) == 0
-expect crossing(surviving_points([30, 20, 10, 0]), 15) == 2
-expect crossing(surviving_points([30, 14, 25, 10, 16, 0]), 15) == 3
+expect crossing([], 0, 2) == 0
+expect crossing(surviving_points([30, 20, 10, 0]), 15, 2) == 2
+expect crossing(surviving_points([30, 14, 25, 10, 16, 0]), 15, 2) == 3
+expect crossing(surviving_points([30, 14, 25, 10, 15, 16]), 15, 2) == 2
 
 expect fit_line(surviving_points([4, 4, 4])) is none
 expect fit_line(surviving_points([0, 2, 1])) == Line { slope: 0.5, r_squared: 0.25 }

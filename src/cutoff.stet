@@ -11,6 +11,9 @@ const search_depth = 250
 // A level that's further than this from its smoothed one is a click or a dropout.
 const outlier_margin = 30
 
+// A decay's pace is timed over this much of it.
+const timed_fall = 200
+
 // `steady_level` is the level while the source was on.
 pub data Cutoff { index: Size, steady_level: Level }
 
@@ -20,6 +23,13 @@ pub fn find_cutoff(points: [Point], noise: Level) -> Cutoff? {
   corner = find_corner(sound)
   steady_level = median(sound[..=corner].map(point => point.level))
   Cutoff { index: sound[corner].index, steady_level }
+}
+
+// Returns how many intervals a fall of this size takes, at the pace of the decay's first 20 dB, or
+// none if it never gets that far.
+pub fn Cutoff.time_to_fall(self, decay: [Point], fall: Int) -> Int? {
+  reached = try decay.first_where(point => @steady_level - point.smoothed >= timed_fall)
+  (reached.index - @index) * fall / timed_fall
 }
 
 // Returns the points from when that sound has built up until it's well into its decay.

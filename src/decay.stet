@@ -17,6 +17,11 @@ const least_r_squared = 0.9
 // A corner that's found within this many levels of a gap may really be inside it.
 const cutoff_clearance = 5
 
+// A curve has passed a level for good once it has stayed below it for as long as this fall takes,
+// and for longer than a dropout.
+const settling_fall = 50
+const least_settling_levels = 3
+
 pub table Method | label: Str | fall: Int {
   t30            | "T30"      | 300
   t20            | "T20"      | 200
@@ -129,8 +134,7 @@ fn is_near_gap(levels: [Level?], index: Size) -> Bool {
   levels[max(index - cutoff_clearance, 0)..min(index + cutoff_clearance + 1, levels.size)].has(none)
 }
 
-// Returns the points after the cutoff, up to the first that's down in the noise. That leaves out
-// any later burst of sound.
+// Returns the points after the cutoff, up to the first that's down in the noise.
 fn decay_of(points: [Point], cutoff: Cutoff, noise: Level) -> [Point] {
   later = points[points.partition_point(point => point.index <= cutoff.index)..]
   last = later.find_where(point => point.smoothed <= noise) else return later
@@ -140,8 +144,9 @@ fn decay_of(points: [Point], cutoff: Cutoff, noise: Level) -> [Point] {
 // Returns the points in the method's part of the decay, or none if over a third of it was lost.
 fn find_stretch(decay: [Point], cutoff: Cutoff, method: Method) -> [Point]? {
   top = Int(cutoff.steady_level) - skipped_fall
-  start = crossing(decay, top)
-  end = start + crossing(decay[start..], top - method.fall)
+  settling = max(try cutoff.time_to_fall(decay, settling_fall), least_settling_levels)
+  start = crossing(decay, top, settling)
+  end = start + crossing(decay[start..], top - method.fall, settling)
 
   // A gap at either end may hide part of the stretch, so all of that gap counts.
   before = if start > 0 { decay[start - 1].index } else { cutoff.index }

@@ -101,14 +101,27 @@ test "no later sound moves the stretch" (source_on: Later, duration: u8, steady_
     source_off: source_on + duration,
   }
 
-  verdict = verdict_on(room.levels_over(later))
+  levels = room.levels_over(later)
+  verdict = verdict_on(levels)
   if verdict is :estimated(estimate) {
     expect estimate.first == 125
       and estimate.last == if estimate.method is :t30 { 274 } else { 224 }
   }
 
-  // A sound that starts sooner may count as noise, and cost the band some range.
-  if source_on >= 400 { expect verdict == verdict_on(room.levels()) }
+  // A sound that starts sooner may count as noise, and cost the band some range. So may one that
+  // stops dead on this room's perfectly level noise, which is just what padding looks like.
+  if source_on >= 400 and without_padding(levels) == levels {
+    expect verdict == verdict_on(room.levels())
+  }
+}
+
+// The first room takes 25 levels to fall 5 dB, and the second takes less than one.
+test "a curve has passed a level once it stays below it for a fall of 5 dB, and for 3 levels" {
+  (seconds, last, settling) = each((1.5, 274, 25), (0.05, 105, 3))
+  room = Room { seconds }
+  at = last + settling
+  expect estimate_of(room.levels_with(at, at + 1, 560)).last == last + 1
+  expect estimate_of(room.levels_with(at + 1, at + 2, 560)).last == last
 }
 
 test "a curve that isn't a usable decay is rejected, with the reason" {
