@@ -76,6 +76,27 @@ test "earlier silence doesn't let the padding lend range to a weak band" {
   expect verdict_on(levels) is :rejected(:too_little_range)
 }
 
+// The room's levels until `from`, and then those of a noise alone.
+fn with_ending(room: Room, from: Int, noise_db: F64, ripple_db: F64) -> List<Level?> {
+  ending = Room { source_on: room.length, noise_db, ripple_db, length: room.length }
+  room.levels()[..from] + ending.levels()[from..]
+}
+
+test "padding that varies doesn't lend range to a weak band" {
+  padded = with_ending(Room { noise_db: 60.0 }, each(310, 220), noise_db: 0.0, ripple_db: 0.2)
+  expect verdict_on(padded) is :rejected(:too_little_range)
+}
+
+test "nor does an ending that's less than 10 dB quieter" {
+  levels = with_ending(Room { noise_db: 60.0 }, each(800, 400), 51.0, ripple_db: each(0.0, 1.0))
+  expect analyze(levels, rooms.interval_us)
+    is Analysis { noise: some(600), verdict: :rejected(:too_little_range), .. }
+}
+
+test "a decay that's cut off by a long dropout isn't passed off as a T30" {
+  expect verdict_on(Room {}.levels_with(220, 230, 300)) is :rejected(:too_little_range)
+}
+
 test "of two bursts, the louder is measured" {
   loud = Room {}
   soft = Room { steady_db: 88.0, seconds: 0.5, source_off: 600 }
