@@ -97,6 +97,17 @@ test "a decay that's cut off by a long dropout isn't passed off as a T30" {
   expect verdict_on(Room {}.levels_with(220, 230, 300)) is :rejected(:too_little_range)
 }
 
+type LoudNoise = Int where 551 <= it <= 800
+type Drop = Int where 32 <= it <= 1000
+
+// NOTES.md gives the endings that can't be told from the noise, or from more of the decay.
+test "no quieter ending gives a weak band an estimate" (noise: LoudNoise, from: Index, drop: Drop) {
+  room = Room { seconds: each(1.5, 0.3), noise_db: F64(noise) / 10.0 }
+  start = if drop < 200 { max(from, 400) } else { from }
+  levels = with_ending(room, start, F64(noise - drop) / 10.0, ripple_db: each(0.0, 0.5))
+  expect verdict_on(levels) is :rejected(_)
+}
+
 test "of two bursts, the louder is measured" {
   loud = Room {}
   soft = Room { steady_db: 88.0, seconds: 0.5, source_off: 600 }
