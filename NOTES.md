@@ -7,8 +7,10 @@
   the point where the decay sinks into the noise.
 - **How much range is "enough"?** The figures are those of ISO 3382: 35 dB for an estimate from a
   fall of 20 dB (T20), and 45 dB for one from a fall of 30 dB (T30).
-- **Are the lab's files padded, and how?** Padding that varies, or that starts less than 10 dB below
-  the curve, is taken for noise, and makes the range look larger than it is.
+- **Are the lab's files padded, and how?** Padding that starts before the decay has levelled off,
+  with a drop that's too small for a break, looks like more of the decay. It then makes the range look
+  larger than it is, and a weak band can get a time that's a quarter too long. A ragged curve can hide
+  a drop of 15 dB.
 - **Can one file hold parts of two records?** A run doesn't say which record it's from. If a record
   is cut short and another follows it, the old unpacker fills in the rest from the second, and so does
   `unpack`, to match it. `report` stops at the second header. Should both unpackers stop there too? If
@@ -30,6 +32,12 @@
   that level in any other way, the ending is noise.
 - If some of the last tenth is lost, earlier levels make up the number for the noise, as far back as
   the last third. If that isn't enough, the band is rejected.
+- If a decay levels off or breaks off above that noise, its noise is the level at which it does so.
+  - It's followed in blocks as long as a fall of 10 dB, and of at least 10 levels. It levels off at
+    the first block whose median isn't 1 dB below the one before, unless that's a rise of 10 dB or more.
+  - It breaks off at a drop from one level to the next of 10 dB more than twice its own pace.
+  - Neither counts within 5 dB of the steady level.
+- A decay's pace is that of its first 20 dB, or of the second half of those if that's slower.
 - A sound has to peak 10 dB above the noise, and then fade, to have a cutoff. Of several, the loudest
   is measured.
 - Clicks and dropouts of one or two levels don't count toward the cutoff or the steady level. Those

@@ -11,9 +11,6 @@ const search_depth = 250
 // A level that's further than this from its smoothed one is a click or a dropout.
 const outlier_margin = 30
 
-// A decay's pace is timed over this much of it.
-const timed_fall = 200
-
 // `steady_level` is the level while the source was on.
 pub data Cutoff { index: Size, steady_level: Level }
 
@@ -26,10 +23,16 @@ pub fn find_cutoff(points: [Point], noise: Level) -> Cutoff? {
 }
 
 // Returns how many intervals a fall of this size takes, at the pace of the decay's first 20 dB, or
-// none if it never gets that far.
+// none if it never gets that far. Near the source a decay starts with a sudden drop, so if the last
+// 10 dB of those were slower, this goes by them.
 pub fn Cutoff.time_to_fall(self, decay: [Point], fall: Int) -> Int? {
-  reached = try decay.first_where(point => @steady_level - point.smoothed >= timed_fall)
-  (reached.index - @index) * fall / timed_fall
+  at_10_db = try @first_down_by(decay, 100)
+  at_20_db = try @first_down_by(decay, 200)
+  max((at_20_db - @index) * fall / 200, (at_20_db - at_10_db) * fall / 100)
+}
+
+fn Cutoff.first_down_by(self, decay: [Point], fall: Int) -> Size? {
+  decay.first_where(point => @steady_level - point.smoothed >= fall)?.index
 }
 
 // Returns the points from when that sound has built up until it's well into its decay.

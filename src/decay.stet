@@ -2,6 +2,7 @@
 // Levels are in tenths of a decibel.
 import ./curve { Point, crossing, fit_line, surviving_count, surviving_points }
 import ./cutoff { Cutoff, find_cutoff }
+import ./floor { find_floor }
 import ./levels { Level }
 import ./noise { background_noise, without_padding }
 
@@ -82,23 +83,25 @@ pub fn analyze(recorded: [Level?], interval_us: u32) -> Analysis {
   levels = without_padding(recorded)
   if levels.size < least_band_levels { return Analysis { verdict: :rejected(:too_short) } }
   points = surviving_points(levels)
-  noise = background_noise(points, levels.size)
+  background = background_noise(points, levels.size)
     else return Analysis { verdict: :rejected(:noise_damaged) }
-  cutoff = find_cutoff(points, noise) else {
+  cutoff = find_cutoff(points, background) else {
     reason: Rejection = if levels.has(none) { :cutoff_damaged } else { :no_decay }
-    return Analysis { noise, verdict: :rejected(reason) }
+    return Analysis { noise: background, verdict: :rejected(reason) }
   }
 
   if is_near_gap(levels, cutoff.index) {
-    return Analysis { noise, verdict: :rejected(:cutoff_damaged) }
+    return Analysis { noise: background, verdict: :rejected(:cutoff_damaged) }
   }
 
+  later = points[points.partition_point(point => point.index <= cutoff.index)..]
+  noise = max(background, find_floor(later, cutoff) else background)
   range = Int(cutoff.steady_level) - noise
   if not Method.t20.has_room_in(range) {
     return Analysis { noise, cutoff, verdict: :rejected(:too_little_range) }
   }
 
-  decay = decay_of(points, cutoff, noise)
+  decay = decay_of(later, noise)
   for method in Method.all {
     if method.has_room_in(range) and find_stretch(decay, cutoff, method) is some(stretch) {
       proof counts_its_survivors(levels, stretch)
@@ -135,8 +138,7 @@ fn is_near_gap(levels: [Level?], index: Size) -> Bool {
 }
 
 // Returns the points after the cutoff, up to the first that's down in the noise.
-fn decay_of(points: [Point], cutoff: Cutoff, noise: Level) -> [Point] {
-  later = points[points.partition_point(point => point.index <= cutoff.index)..]
+fn decay_of(later: [Point], noise: Level) -> [Point] {
   last = later.find_where(point => point.smoothed <= noise) else return later
   later[..=last]
 }

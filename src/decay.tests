@@ -93,12 +93,17 @@ test "nor does an ending that's less than 10 dB quieter" {
     is Analysis { noise: some(600), verdict: :rejected(:too_little_range), .. }
 }
 
+test "nor does one after noise that's loud enough to slow the decay" {
+  expect verdict_on(with_ending(Room { noise_db: each(58.4, 62.5) }, 400, 55.0, ripple_db: 0.0))
+    is :rejected(:too_little_range)
+}
+
 test "a decay that's cut off by a long dropout isn't passed off as a T30" {
   expect verdict_on(Room {}.levels_with(220, 230, 300)) is :rejected(:too_little_range)
 }
 
 type LoudNoise = Int where 551 <= it <= 800
-type Drop = Int where 32 <= it <= 1000
+type Drop = Int where 10 <= it <= 1000
 
 // NOTES.md gives the endings that can't be told from the noise, or from more of the decay.
 test "no quieter ending gives a weak band an estimate" (noise: LoudNoise, from: Index, drop: Drop) {
@@ -162,7 +167,22 @@ test "a curve that isn't a usable decay is rejected, with the reason" {
   expect verdict_on(Room { steady_db: 0.0 }.levels()) is :rejected(:no_decay)
   expect verdict_on(Room { seconds: each(0.001, 0.03), ripple_db: 0.5 }.levels())
     is :rejected(:too_fast)
-  expect verdict_on(Room { ripple_db: 0.5 }.levels_with(200, 600, 700)) is :rejected(:not_straight)
+  expect verdict_on(Room { ripple_db: 8.0 }.levels()) is :rejected(:not_straight)
+}
+
+test "a decay that levels off has only the range that it got through" {
+  (from, level) = each((200, Level(700)), (250, 600))
+  expect verdict_on(Room { ripple_db: 0.5 }.levels_with(from, 600, level))
+    is :rejected(:too_little_range)
+
+  held = Room {}.levels_with(280, 380, 600)[..380] + Room { steady_db: 60.0 }.levels()
+  expect verdict_on(held) is :rejected(:too_little_range)
+}
+
+test "a sudden drop as the source stops doesn't cost a band its estimate" {
+  room = Room { steady_db: each(84.0, 78.0, 72.0), ripple_db: 0.5 }
+  levels = room.levels_over(Room { seconds: 0.001 })
+  expect estimate_of(levels).method == :t30 and estimate_of(levels).percent_off(room) < 2.0
 }
 
 test "a band needs 30 levels, not counting padding" {
@@ -208,7 +228,10 @@ test "a decay has no stretch unless it gets to the bottom of it" {
 }
 
 test "a decay that bends after 30 dB doesn't fall back to T20" {
-  expect verdict_on(Room { ripple_db: 0.5 }.levels_with(250, 600, 600)) is :rejected(:not_straight)
+  annex = Room { steady_db: 65.0, seconds: 12.0 }
+  room = Room { length: 3000 }
+  expect verdict_on(room.levels_over(annex)) is :rejected(:not_straight)
+  expect estimate_of(Room { ..room, noise_db: 46.0 }.levels_over(annex)).method == :t20
 }
 
 test "an intact curve that jumps in and out of the noise isn't called damaged" {

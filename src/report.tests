@@ -13,7 +13,7 @@ test "every kind of verdict is shown, with the measures that were found" {
     Room { noise_db: 55.1 }.levels(),
     Room {}.levels_with(140, 220, none),
     Room { seconds: 0.04 }.levels(),
-    Room {}.levels_with(280, 380, 600)[..380] + Room { steady_db: 60.0 }.levels(),
+    Room {}.levels_with(250, 252, 1100),
   ]
   expect curves.size == 2 + Rejection.all.size
 
