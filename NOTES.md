@@ -38,8 +38,8 @@
   - It breaks off at a drop from one level to the next of 10 dB more than twice its own pace.
   - Neither counts within 5 dB of the steady level.
 - A decay's pace is that of its first 20 dB, or of the second half of those if that's slower.
-- A sound has to peak 10 dB above the noise, and then fade, to have a cutoff. Of several, the loudest
-  is measured.
+- A sound has to peak 10 dB above the noise, and then fade, to have a cutoff. It has faded once three
+  levels in five are over 25 dB down, or over halfway to the noise. Of several, the loudest is measured.
 - Clicks and dropouts of one or two levels don't count toward the cutoff or the steady level. Those
   are levels over 3 dB from the median of the five around them.
 - A band is rejected if a level within 5 of its cutoff is lost.

@@ -28,6 +28,13 @@ test "a bend more than 25 dB down doesn't move the cutoff" {
   expect cutoff_of(Room {}.levels_with(226, 600, 648)) == Cutoff { index: 100, steady_level: 900 }
 }
 
+test "a sound ends once it's over 25 dB down, or over halfway to the noise" {
+  (steady_db, quiet) = each((90.0, Level(650)), (60.0, 450))
+  room = Room { steady_db, source_off: 500 }
+  expect cutoff_of(room.levels_with(50, 53, quiet)) is some(cutoff) and cutoff.index >= 500
+  expect cutoff_of(room.levels_with(50, 53, Level.of(quiet - 1)))?.index == 49
+}
+
 test "a click in the noise isn't taken for the source" {
   expect cutoff_of(Room {}.levels_with(700, 702, 1100)) == Cutoff { index: 100, steady_level: 900 }
 }
