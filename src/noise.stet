@@ -11,9 +11,21 @@ const least_drop_into_padding = 100
 pub fn without_padding(levels: [Level?]) -> [Level?] {
   claim result.size <= levels.size and result == levels[..result.size]
 
+  // Nothing that varies is left out, and nor is a whole curve.
+  claim if result.size < levels.size {
+    result.size > 0
+      and every entry in levels[result.size..] { entry is none or entry == levels[result.size] }
+  }
+
   some(some(last)) = levels.last_where(level => level is not none) else return levels
   var end = levels.size, previous = last
   for index, entry in levels {
+    invariant previous == last or (index > 0 and levels[index..].has(last))
+    invariant end == levels.size or (0 < end < index and levels[end] == last)
+    invariant if previous == last {
+      every at in end..index { levels[at] is none or levels[at] == last }
+    }
+
     level = entry else continue
     if level == last and previous != last {
       if previous - level < least_drop_into_padding { return levels }
