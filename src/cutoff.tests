@@ -83,6 +83,14 @@ test "a sound has to peak 10 dB above the noise" {
   expect cutoff_of(silent.levels_with(50, 101, 399)) is none
 }
 
+test "a decay's pace is that of its first 20 dB, or of their second half if that's slower" {
+  cutoff = Cutoff { index: 0, steady_level: 900 }
+  expect cutoff.time_to_fall(surviving_points([900, 880, 860, 801, 800, 701, 700, 0, 0]), 100) == 3
+  expect cutoff.time_to_fall(surviving_points([900, 900, 801, 800, 760, 730, 701, 700, 0, 0]), 100)
+    == 4
+  expect cutoff.time_to_fall(surviving_points([900, 800, 701, 701, 701]), 100) is none
+}
+
 test "noise alone, or a sound that never stops, has no cutoff" {
   expect cutoff_of([]) is none
   expect cutoff_of(Room { steady_db: 0.0, ripple_db: 4.0 }.levels()) is none
