@@ -1,26 +1,7 @@
 # Notes
 
 ## Open questions
-- **Is this the lab's format?** SPEC.md gives no layout and no sample file, so the one in
-  legacy/FORMAT.md was designed here. Try a real file before relying on it.
-- **What is "the cutoff"?** It's taken to be the moment when the source was switched off, and not
-  the point where the decay sinks into the noise.
-- **How much range is "enough"?** The figures are those of ISO 3382: 35 dB for an estimate from a
-  fall of 20 dB (T20), and 45 dB for one from a fall of 30 dB (T30).
-- **Are the lab's files padded, and how?** Padding that starts before the decay has levelled off,
-  with a drop that's too small for a break, looks like more of the decay. It then makes the range look
-  larger than it is, and a weak band can get a time that's a third too long. A ragged curve can hide
-  a drop of 15 dB.
-- **Can one file hold parts of two records?** A run doesn't say which record it's from. If a record
-  is cut short and another follows it, the old unpacker fills in the rest from the second, and so does
-  `unpack`, to match it. `report` stops at the second header. Should both unpackers stop there too? If
-  that header is damaged as well, nothing shows the join, and `report` uses those levels.
-- **Should clicks and dropouts be mended?** One inside the stretch is fitted like any level. It moved
-  times by up to 8% in trials, or got the band rejected. Three levels in a row count as real, so a
-  dropout that long is taken for the cutoff, and a louder bang for the source. The band is then
-  usually rejected. The alternative is to treat such levels as lost.
-- **How straight is straight enough?** A decay with two slopes can pass r² 0.9, and gets a time between
-  the two. ISO 3382's comparison of T20 with T30 would flag more of those.
+None.
 
 ## Rules that must always hold
 1. Every level that's printed or used is the old unpacker's, to the tenth of a decibel. If the two
