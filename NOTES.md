@@ -4,12 +4,13 @@
 None.
 
 ## Rules that must always hold
-1. Every level that's printed or used is the old unpacker's, to the tenth of a decibel. If the two
-   readers disagree about anything in a file, I get no results from that file.
+1. Every level from a packed file that's printed or used is the old unpacker's, to the tenth of a
+   decibel. If the two readers disagree about anything in a file, I get no results from that file.
 2. A band without enough range above the noise gets no estimate.
 3. After a damaged difference, nothing is used until the next full value.
 4. Within a record, damage never moves a later level to another time or another band.
 5. Every band is reported, with an estimate or with the reason why it has none.
+6. For a file of one record, whole or damaged, `report` gives the same rows as for its listing.
 
 ## Other rules
 - What counts as damage, and which levels it loses, is in legacy/FORMAT.md. Nothing is repaired.
@@ -36,3 +37,5 @@ None.
 - A band is rejected if its line has r² below 0.9. That doesn't fall back to T20.
 - A band that lost no level is never rejected for damage. If it has no stretch, it isn't straight.
 - Bytes that belong to no run count as damage, even if no level was lost. So does a second record.
+- A listing's first bad line is the one that `rdrpack` would name. If it ends too soon, that's the line
+  that's missing.

@@ -32,6 +32,8 @@ pub fn list_levels(record: Record) -> Text {
   text
 }
 
+pub fn is_listing(file: [u8]) -> Bool { file.starts_with(interval_label) }
+
 // Accepts just what rdrpack does, and `?` in place of any level.
 pub fn read_listing(file: [u8]) -> Record {
   var lines = (file.strip_suffix("\n") else file).split('\n')

@@ -1,19 +1,19 @@
 // decay report FILE...
 // decay unpack FILE
 //
-// Reads room decay records, and checks each against the old C unpacker.
+// Reads room decay records, and checks each packed one against the old C unpacker.
 import cli
 import glue
 import io
 import printf
 import system
 import ./checked { Disagreement, read_record }
-import ./listing { list_levels }
+import ./listing { BadLine, is_listing, list_levels, read_listing }
 import ./old_unpacker
 import ./record { BadHeader, Record, first_record }
 import ./report { report }
 
-// Reads packed measurements of how sound fades in a room.
+// Reads packed measurements of how sound fades in a room. report also takes what unpack prints.
 type Command =
   | report(files: Files)    // estimate each band's time to fade by 60 dB
   | unpack(file: cli.File)  // print every level, in tenths of a decibel
@@ -31,12 +31,20 @@ table Outcome | code: u8 {
   disagreed   | 4
 }
 
-// How much of a file is unpacked. A listing has to match the old unpacker's, which reads it all,
-// but an estimate mustn't use another record's levels.
-type Extent = whole_file | first_record
+// How a command reads a file. `unpack` has to match the old unpacker, which reads it all, but an
+// estimate mustn't use another record's levels.
+table Reading | takes_listings: Bool | stops_at_next_record: Bool {
+  to_report   | true                 | true
+  to_unpack   | false                | false
+}
 
-// Only a record that has passed the comparison with the old unpacker is shown.
-claim before report(shown) { last read_record returned checked and checked == shown }
+// A record is shown only if it has passed the comparison with the old unpacker, or is a listing's.
+claim before report(shown) {
+  (last read_record returned checked and checked == shown)
+    or (last read_listing returned listed and listed == shown)
+}
+
+claim before read_listing(text) { text.starts_with("interval_us") }
 claim before list_levels(shown) { last read_record returned checked and checked == shown }
 claim never uses record.unpack except [read_record]
 
@@ -47,7 +55,7 @@ fn main() -> u8 {
   command = cli.read<Command>("decay") catch e { return cli.report(e) }
   match command {
     :report(files) => report_all(files)
-    :unpack(file) => print_file(file, :whole_file, list_levels).code
+    :unpack(file) => print_file(file, :to_unpack, list_levels).code
   }
 }
 
@@ -58,7 +66,7 @@ fn report_all(files: [cli.File]) -> u8 {
   var worst = Outcome.intact.code
   for file in files {
     title = printf.replace_control_chars("{file}")
-    outcome = print_file(file, :first_record, record => "{title}\n{report(record)}\n")
+    outcome = print_file(file, :to_report, record => "{title}\n{report(record)}\n")
     worst = max(worst, outcome.code)
     if outcome is :output_lost { break }
   }
@@ -67,24 +75,23 @@ fn report_all(files: [cli.File]) -> u8 {
 }
 
 // Prints the file's record as `render` shows it.
-fn print_file(file: cli.File, extent: Extent, render: fn(Record) -> Text) -> Outcome {
-  claim before io.write_stdout(_) { read_record returned _ }
+fn print_file(file: cli.File, reading: Reading, render: fn(Record) -> Text) -> Outcome {
+  claim before io.write_stdout(_) {
+    read_record returned _ or (reading is :to_report and read_listing returned _)
+  }
+
   claim if result is :intact {
-    any read_record(given) returned checked {
-      (any io.read returned contents { contents == given })
-        and checked.skipped_bytes == 0
-        and every band in checked.bands { not band.levels.has(none) }
+    any io.read returned contents {
+      (any read_record(given) returned checked { given == contents and is_intact(checked) })
+        or (any read_listing(given) returned listed { given == contents and is_intact(listed) })
     }
   }
 
-  (record, unread_bytes) = {
-    bytes = io.read(file.path())
-    wanted = if extent is :first_record { first_record(bytes) } else { bytes[..] }
-    (read_record(wanted), bytes.size - wanted.size)
-  } catch e {
+  (record, unread_bytes) = decode(io.read(file.path()), reading) catch e {
     return match e {
       io.Error(error) => complain(:unreadable, "{error.unquoted()}")
       BadHeader(_) => complain(:unreadable, "{file}: not a decay record, or its header is damaged")
+      BadLine(line) => complain(:unreadable, "{file}: line {line.number}: expected {line.expected}")
       glue.LibraryError(error) => complain(:unreadable, "{file}: old unpacker: {error.message}")
       Disagreement(what) =>
         complain(:disagreed, "{file}: the unpackers disagree on {describe(what)}")
@@ -98,6 +105,17 @@ fn print_file(file: cli.File, extent: Extent, render: fn(Record) -> Text) -> Out
   losses = "{lost.with_noun("level", "levels")} lost"
   skips = "{skipped.with_noun("byte", "bytes")} skipped"
   complain(:damaged, "{file}: damaged, with {losses} and {skips}")
+}
+
+spec fn is_intact(record: Record) -> Bool {
+  record.skipped_bytes == 0 and every band in record.bands { not band.levels.has(none) }
+}
+
+// Returns the record, and how many bytes after it were left unread.
+fn decode(bytes: [u8], reading: Reading) -> (Record, Int) {
+  if reading.takes_listings and is_listing(bytes) { return (read_listing(bytes), 0) }
+  wanted = if reading.stops_at_next_record { first_record(bytes) } else { bytes }
+  (read_record(wanted), bytes.size - wanted.size)
 }
 
 fn complain(outcome: Outcome, message: Str) -> Outcome {

@@ -1,5 +1,6 @@
 #!/bin/sh
-# Runs the largest record that the format holds, 255 bands of 65,535 levels, through both commands.
+# Runs the largest record that the format holds, 255 bands of 65,535 levels, through both commands,
+# and its listing through report.
 set -eu
 . "$(dirname "$0")/helpers.sh"
 build_old_tools
@@ -19,3 +20,7 @@ cmp large.txt out
 
 expect_exit 0 "$PROGRAM" report large.rdr
 [ "$(grep -c ' 1.000  *30.0  *60.0  1.200  T30' out)" = 255 ]
+
+sed 's/large.rdr/large.txt/' out > expected
+expect_exit 0 "$PROGRAM" report large.txt
+cmp expected out
