@@ -1,7 +1,9 @@
 // These tests run the real main, and the real C code, on a simulated machine.
 import server/scenarios { CommandResult, run_command, start_command, write_file }
+import ./levels { Level }
 import ./old_packer { OldPacker }
 import ./old_unpacker { OldBand, OldRecord, OldUnpacker }
+import ./record { Band }
 import ./rooms { Room }
 
 fn small_file() -> List<u8> { OldPacker.pack(5000, [500, 1000], [900, 897, 893, 3, 0, -4]) }
@@ -328,4 +330,78 @@ test "a record, whole or damaged, has the same report as its listing" (
     expect listed.stdout == packed.stdout
     expect listed.exit_code == if listing.has('?') { 1 } else { 0 }
   })
+}
+
+// Returns 70 levels, which stay at 90 dB until index 9, fall by 2 dB at each index to 66 dB, and
+// then by `later_step` to the noise. Those in lost.0..lost.1 are lost.
+fn two_slopes(later_step: Int, noise: Int, lost: (Int, Int) = (0, 0)) -> List<Level?> {
+  List.filled_by(70, index => {
+    if lost.0 <= index < lost.1 { return none }
+    fall = 20 * (index - 9).clamp(0, 12) + later_step * max(index - 21, 0)
+    Level.of(max(900 - fall, noise))
+  })
+}
+
+// Reports on a listing of these bands, with 50 ms between levels.
+fn expect_rows(bands: [Band], exit_code: u8, rows: [Str]) {
+  titles = "  Hz  lost  cutoff s  noise dB  range dB  T60 s  basis"
+  write_file("room.txt", list_levels(Record { interval_us: 50_000, bands, skipped_bytes: 0 }))
+  result = run_command("report room.txt")
+  expect result.stdout == "room.txt\n{titles}\n{rows.join("\n")}\n\n"
+  expect result.exit_code == exit_code and result.stderr.contains("damaged") == (exit_code == 1)
+}
+
+test "a decay that a fan bends is marked" with scenarios {
+  fan: List<Level?> = [
+    761, 741, 721, 702, 683, 665, 648, 632, 618, 605, 595, 588, 582, 578, 575, 573, 572,
+    543, 514, 485, 456, 429, 402, 378, 356, 338, 324, 315, 309, 305, 303, 302, 301, 301,
+  ]
+  straight = two_slopes(20, 300)
+  bands = [
+    Band { hz: 500, levels: straight[..16] + fan + straight[50..] },
+    Band { hz: 1000, levels: straight },
+  ]
+  with_tool(() => expect_rows(bands, 0, [
+    " 500     0     0.450      30.0      60.0  2.117  T30 over 0.600-1.600 s, r2 0.949, curved: T20 1.537",
+    "1000     0     0.450      30.0      60.0  1.500  T30 over 0.600-1.300 s, r2 1.000",
+  ]))
+}
+
+test "two slopes are marked if they make T30 over 10% longer" with scenarios {
+  bands = [
+    Band { hz: 250, levels: two_slopes(8, 400) },
+    Band { hz: 500, levels: two_slopes(15, 400) },
+    Band { hz: 1000, levels: two_slopes(16, 400) },
+    Band { hz: 2000, levels: two_slopes(8, 500) },
+  ]
+  with_tool(() => expect_rows(bands, 0, [
+    " 250     0     0.450      40.0      50.0  2.410  T30 over 0.600-1.700 s, r2 0.949, curved: T20 1.542",
+    " 500     0     0.450      40.0      50.0  1.672  T30 over 0.600-1.400 s, r2 0.995, curved: T20 1.500",
+    "1000     0     0.450      40.0      50.0  1.616  T30 over 0.600-1.350 s, r2 0.997",
+    "2000     0     0.450      50.0      40.0  1.542  T20 over 0.600-1.100 s, r2 0.998",
+  ]))
+}
+
+test "a click is fitted, and can get a band marked, until it's struck out" with scenarios {
+  var clicked = two_slopes(20, 300)
+  clicked[25] = 680
+  bands = [
+    Band { hz: 500, levels: clicked },
+    Band { hz: 1000, levels: two_slopes(20, 300, lost: (25, 26)) },
+  ]
+  with_tool(() => expect_rows(bands, 1, [
+    " 500     0     0.450      30.0      60.0  1.680  T30 over 0.600-1.300 s, r2 0.917, curved: T20 1.500",
+    "1000     1     0.450      30.0      60.0  1.500  T30 over 0.600-1.300 s, r2 1.000",
+  ]))
+}
+
+test "there's no mark if over a third of T20's stretch is lost" with scenarios {
+  bands = [
+    Band { hz: 500, levels: two_slopes(8, 400, lost: (16, 19)) },
+    Band { hz: 1000, levels: two_slopes(8, 400, lost: (16, 20)) },
+  ]
+  with_tool(() => expect_rows(bands, 1, [
+    " 500     3     0.450      40.0      50.0  2.404  T30 over 0.600-1.700 s, r2 0.944, curved: T20 1.543",
+    "1000     4     0.450      40.0      50.0  2.384  T30 over 0.600-1.700 s, r2 0.945",
+  ]))
 }
