@@ -33,3 +33,38 @@ test "every kind of verdict is shown, with the measures that were found" {
 
     """
 }
+
+// For a curve that never rises, returns the least-squares fall for each interval, from 5 dB below
+// 90 dB down to `bottom`, as an exact fraction. Returns none if that's fewer than 5 levels.
+fn exact_fall(levels: [Int], bottom: Int) -> (i128, i128)? {
+  stretch = levels.filter(level => bottom < level <= 850)
+  count = stretch.size
+  var moment = 0
+  for at, level in stretch { moment += (count - 1 - 2 * at) * level }
+  if count < 5 { none } else { (i128(6 * moment), i128(count * (count * count - 1))) }
+}
+
+type Step = Int where 5 <= it <= 60
+type Bend = Int where 550 <= it <= 800
+
+test "a T30 is marked just when it's over 10% longer than the T20" (first: Step, bend: Bend) {
+  for second in 5..=60 {
+    var levels = List.filled(20, 900), level = 900
+    while levels.size < 200 {
+      level = max(level - if level > bend { first } else { second }, 300)
+      levels.push(level)
+    }
+
+    shown = row(Band { hz: 500, levels: levels.map(tenths => Level.of(tenths)) }, 50_000)[6]
+    mark = shown.cut_text(", curved: T20 ").1
+    if shown.starts_with("T30")
+        and exact_fall(levels, 650) is some(t20)
+        and exact_fall(levels, 550) is some(t30)
+        and 10 * t20.0 * t30.1 > 11 * t30.0 * t20.1 {
+      expect mark?.to_float() is some(seconds)
+        and (seconds - 30.0 * F64(t20.1) / F64(t20.0)).abs() < 0.000501
+    } else {
+      expect mark is none
+    }
+  }
+}
