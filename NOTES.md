@@ -11,6 +11,7 @@ None.
 4. Within a record, damage never moves a later level to another time or another band.
 5. Every band is reported, with an estimate or with the reason why it has none.
 6. For a file of one record, whole or damaged, `report` gives the same rows as for its listing.
+7. A T30 that's over 10% longer than its band's T20 is never shown unmarked.
 
 ## Other rules
 - What counts as damage, and which levels it loses, is in legacy/FORMAT.md. Nothing is repaired.

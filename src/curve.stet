@@ -103,3 +103,21 @@ pub fn fit_line(points: [Point]) -> Line? {
   if sum_yy == 0.0 { return none }
   Line { slope: sum_xy / sum_xx, r_squared: sum_xy * sum_xy / (sum_xx * sum_yy) }
 }
+
+// Says whether the line through `points` falls over `percent` faster than the falling line through
+// `others`. This works in whole numbers, since two rounded slopes can tip a tie either way.
+pub fn falls_faster(points: [Point], others: [Point], percent: u8) -> Bool {
+  (fall, time) = exact_fall(points)
+  (other_fall, other_time) = exact_fall(others)
+  100 * fall * other_time > (100 + i128(percent)) * other_fall * time
+}
+
+// Returns a fall, and how many intervals the least-squares line takes for it.
+fn exact_fall(points: [Point]) -> (i128, i128) {
+  count = i128(points.size)
+  sum_x = i128(points.sum(point => point.index))
+  sum_y = points.sum(point => Int(point.level))
+  sum_xx = points.sum(point => point.index * point.index)
+  sum_xy = points.sum(point => point.index * point.level)
+  (sum_x * sum_y - count * sum_xy, count * sum_xx - sum_x * sum_x)
+}

@@ -18,3 +18,9 @@ test "a gap doesn't steepen the line" {
   expect fit_line(surviving_points([50, 40, none, none, 10, 0]))
     == Line { slope: -10.0, r_squared: 1.0 }
 }
+
+test "the longest and steepest lines can be compared" {
+  points = surviving_points(List.filled(32_767, Level.of(2000)) + List.filled(32_768, -2000))
+  expect falls_faster(points[10_000..55_535], points, 10)
+  expect not falls_faster(points, points, 10)
+}

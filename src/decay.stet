@@ -1,6 +1,6 @@
 // Chooses the usable stretch of a band's curve, and estimates from it the time to fade by 60 dB.
 // Levels are in tenths of a decibel.
-import ./curve { Point, crossing, fit_line, surviving_count, surviving_points }
+import ./curve { Line, Point, crossing, falls_faster, fit_line, surviving_count, surviving_points }
 import ./cutoff { Cutoff, find_cutoff }
 import ./floor { find_floor }
 import ./levels { Level }
@@ -14,6 +14,9 @@ const noise_margin = 100
 const least_band_levels = 30
 const least_stretch_levels = 5
 const least_r_squared = 0.9
+
+// A decay is curved if its T30 is longer than its T20 by more than this.
+const curved_percent = 10
 
 // A corner that's found within this many levels of a gap may really be inside it.
 const cutoff_clearance = 5
@@ -48,6 +51,7 @@ pub type Analysis {
   pub readonly noise: Level? = none,
   pub readonly cutoff: Cutoff? = none,
   pub readonly verdict: Verdict,
+  pub readonly curved_t20: F64? = none,  // In seconds, if it shows that a T30's decay is curved.
 }
   // A band without enough range above the noise gets no estimate.
   claim if @verdict is :estimated(estimate) {
@@ -57,6 +61,8 @@ pub type Analysis {
   }
   // Nor does one whose line fits badly.
   claim if @verdict is :estimated(estimate) { estimate.r_squared >= 0.9 }
+  // Only a T30 is marked as curved.
+  claim if @curved_t20 is not none { @verdict is :estimated(estimate) and estimate.method == :t30 }
 
 pub fn analyze(recorded: [Level?], interval_us: u32) -> Analysis {
   // A band with enough range is never told that it has too little.
@@ -105,7 +111,10 @@ pub fn analyze(recorded: [Level?], interval_us: u32) -> Analysis {
   for method in Method.all {
     if method.has_room_in(range) and find_stretch(decay, cutoff, method) is some(stretch) {
       proof counts_its_survivors(levels, stretch)
-      return Analysis { noise, cutoff, verdict: judge(stretch, method, interval_us) }
+      verdict = judge(stretch, method, interval_us)
+      has_t30 = method is :t30 and verdict is :estimated(_)
+      curved_t20 = if has_t30 { t20_if_curved(decay, cutoff, stretch, interval_us) } else { none }
+      return Analysis { noise, cutoff, verdict, curved_t20 }
     }
   }
 
@@ -164,14 +173,26 @@ fn judge(stretch: [Point], method: Method, interval_us: u32) -> Verdict {
   is_straight_fall = line.slope < 0.0 and line.r_squared >= least_r_squared
   if not is_straight_fall { return :rejected(:not_straight) }
 
-  intervals_to_fall_60_db = -600.0 / line.slope
   :estimated(Estimate {
-    seconds: intervals_to_fall_60_db * F64(interval_us) / 1e6,
+    seconds: seconds_to_fade(line, interval_us),
     method,
     first: stretch[0].index,
     last: stretch[stretch.size - 1].index,
     r_squared: line.r_squared,
   })
+}
+
+// Returns the T20, if there is one and T30 is too much longer. Its r² doesn't matter.
+fn t20_if_curved(decay: [Point], cutoff: Cutoff, t30_stretch: [Point], interval_us: u32) -> F64? {
+  stretch = try find_stretch(decay, cutoff, :t20)
+  if stretch.size < least_stretch_levels { return none }
+  if not falls_faster(stretch, t30_stretch, curved_percent) { return none }
+  seconds_to_fade(try fit_line(stretch), interval_us)
+}
+
+fn seconds_to_fade(line: Line, interval_us: u32) -> F64 {
+  intervals_to_fall_60_db = -600.0 / line.slope
+  intervals_to_fall_60_db * F64(interval_us) / 1e6
 }
 
 spec fn skips_no_survivor(levels: [Level?], points: [Point]) -> Bool {

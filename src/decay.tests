@@ -234,6 +234,41 @@ test "a decay that bends after 30 dB doesn't fall back to T20" {
   expect estimate_of(Room { ..room, noise_db: 46.0 }.levels_over(annex)).method == :t20
 }
 
+// A band whose T30 is fitted to just these levels. Those above 65 dB are T20's.
+fn curved_t20_of(stretch: [Level?]) -> F64? {
+  ending: List<Level?> = [530, 480, 430, 380, 330]
+  levels = List.filled(10, Level.of(900)) + [870] + stretch + ending + List.filled(40, 300)
+  found = analyze(levels, 50_000)
+  expect found.verdict is :estimated(Estimate { method: :t30, first: 11, last, .. })
+    and last == 10 + stretch.size
+  found.curved_t20
+}
+
+test "a T30 that's exactly 10% longer isn't marked" {
+  expect curved_t20_of([835, 805, 779, 752, 712, 682, 649, 631, 613, 582, 562]) is none
+  expect curved_t20_of([835, 805, 779, 752, 712, 682, 650, 631, 613, 582, 562]) is not none
+}
+
+test "a mark's T20 needs 5 levels" {
+  expect curved_t20_of([840, 800, 760, 720, 680, 640, 620, 600, 580, 560]) == 0.75
+  expect curved_t20_of([820, 775, 730, 685, 640, 620, 600, 580, 560]) is none
+}
+
+// This T20's r² is 0.81.
+test "a mark's T20 needn't be straight" {
+  expect curved_t20_of([840, 800, 720, 760, 680, 640, 620, 600, 580, 560]) is some(seconds)
+    and seconds.to_fixed(3) == "0.833"
+}
+
+test "a mark's T20 has to fall" {
+  step = each(0, 40)
+  early = List.filled_by(5, at => Level.of(660 + step * at))
+  points = surviving_points(early + List.filled_by(20, at => Level.of(640 - 5 * at)))
+  cutoff = Cutoff { index: 0, steady_level: 900 }
+  expect find_stretch(points, cutoff, :t20) == points[..5]
+  expect t20_if_curved(points, cutoff, points[..23], rooms.interval_us) is none
+}
+
 test "an intact curve that jumps in and out of the noise isn't called damaged" {
   jumps: List<Level?> = [-2000, 2000, 2000, -1680, -1680, -1787, -1894, -2000, -2000, -2000]
   rise: List<Level?> = [-1697, -1394, -1090, -787, -483, -180, 123, 427, 730, 1034]

@@ -42,6 +42,11 @@ fn row(band: Band, interval_us: u32) -> List<Text> {
       cell(result, :decay_time) == "-" and cell(result, :basis) == "rejected: {reason.message}"
   }
 
+  // A decay that was found to be curved is never shown unmarked.
+  claim if analyze(band.levels, interval_us).curved_t20 is some(seconds) {
+    cell(result, :basis).ends_with(", curved: T20 {seconds.to_fixed(3)}")
+  }
+
   found = analyze(band.levels, interval_us)
   Column.all.map(column => match column {
     :frequency => "{band.hz}"
@@ -50,7 +55,7 @@ fn row(band: Band, interval_us: u32) -> List<Text> {
     :noise => found.noise.map(noise => decibels(noise)) else unknown
     :range => found.range().map(decibels) else unknown
     :decay_time => decay_time(found.verdict)
-    :basis => basis(found.verdict, interval_us)
+    :basis => basis(found.verdict, interval_us) + mark(found.curved_t20)
   })
 }
 
@@ -68,6 +73,10 @@ fn basis(verdict: Verdict, interval_us: u32) -> Text {
     }
     :rejected(reason) => "rejected: {reason.message}"
   }
+}
+
+fn mark(curved_t20: F64?) -> Text {
+  if curved_t20 is some(seconds) { ", curved: T20 {seconds.to_fixed(3)}" } else { "" }
 }
 
 fn time_of(index: Size, interval_us: u32) -> Text { (F64(index * interval_us) / 1e6).to_fixed(3) }
