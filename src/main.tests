@@ -405,3 +405,14 @@ test "there's no mark if over a third of T20's stretch is lost" with scenarios {
     "1000     4     0.450      40.0      50.0  2.384  T30 over 0.600-1.700 s, r2 0.945",
   ]))
 }
+
+test "a gap in a steady fall isn't taken for the noise" with scenarios {
+  bands = [
+    Band { hz: 500, levels: two_slopes(20, 300, lost: (16, 36)) },
+    Band { hz: 1000, levels: two_slopes(20, 600, lost: (16, 20)) },
+  ]
+  with_tool(() => expect_rows(bands, 1, [
+    " 500    20     0.450      30.0      60.0      -  rejected: damage hides the decay",
+    "1000     4     0.450      60.0      30.0      -  rejected: less than 35 dB above the noise",
+  ]))
+}
