@@ -325,6 +325,19 @@ test "no gaps lead to a wrong estimate" (gaps: List<(Index, u8)>) {
   }
 }
 
+// The gaps are clear of the cutoff and the last tenth. The noise varies, so it isn't padding.
+test "no gaps in a decay are taken for its noise" (gaps: List<(u8, u8)>, seed: u64) {
+  room = Room { seconds: each(0.2, 0.5, 1.5), ripple_db: each(0.2, 2.0), seed }
+  var levels = room.levels()
+  for (offset, size) in gaps {
+    from = 106 + Int(offset)
+    for index in from..from + size { levels[index] = none }
+    found = analyze(levels, rooms.interval_us)
+    expect found.noise is some(noise) and F64((noise - 300).abs()) <= 10.0 * room.ripple_db
+    expect found.verdict is not :rejected(:too_little_range)
+  }
+}
+
 test "no gaps give a weak band an estimate" (gaps: List<(Index, u8)>, padded_from: Index) {
   var levels = Room { noise_db: 55.1 }.levels_with(padded_from, 1000, 0)
   for (from, size) in gaps {
