@@ -1,7 +1,10 @@
 # Notes
 
 ## Open questions
-None.
+- **Should a band that loses the end of its decay be told "damage hides the noise"?** If a gap runs
+  from mid-decay to the end of the curve, or to padding, the levels before it make up the noise, as
+  below. That noise is too high, and the band can be told that it has too little range. Noise that
+  never changes counts as padding after such a gap. Those rules are left as they were.
 
 ## Rules that must always hold
 1. Every level from a packed file that's printed or used is the old unpacker's, to the tenth of a
@@ -24,9 +27,11 @@ None.
 - If a decay levels off or breaks off above that noise, its noise is the level at which it does so.
   - It's followed in blocks as long as a fall of 10 dB, and of at least 10 levels. It levels off at
     the first block whose median isn't 1 dB below the one before, unless that's a rise of 10 dB or more.
-  - It breaks off at a drop from one level to the next of 10 dB more than twice its own pace.
+  - It breaks off at a drop from one level to the next of 10 dB more than twice its own pace. That
+    allows for the time that a gap between them takes.
   - Neither counts within 5 dB of the steady level.
-- A decay's pace is that of its first 20 dB, or of the second half of those if that's slower.
+- A decay's pace is that of its first 20 dB, or of the second half of those if that's slower. Across
+  a gap, it's taken to fall evenly.
 - A sound has to peak 10 dB above the noise, and then fade, to have a cutoff. It has faded once three
   levels in five are over 25 dB down, or over halfway to the noise. Of several, the loudest is measured.
 - Clicks and dropouts of one or two levels don't count toward the cutoff or the steady level. Those

@@ -31,8 +31,16 @@ pub fn Cutoff.time_to_fall(self, decay: [Point], fall: Int) -> Int? {
   max((at_20_db - @index) * fall / 200, (at_20_db - at_10_db) * fall / 100)
 }
 
-fn Cutoff.first_down_by(self, decay: [Point], fall: Int) -> Size? {
-  decay.first_where(point => @steady_level - point.smoothed >= fall)?.index
+// Returns the first index at which the decay has fallen this far. Across a gap it's taken to fall
+// evenly, since the gap's end would make it seem slower than it is.
+fn Cutoff.first_down_by(self, decay: [Point], fall: Int) -> Int? {
+  target = @steady_level - fall
+  at = try decay.find_where(point => point.smoothed <= target)
+  if at == 0 { return decay[0].index }
+
+  (above, below) = (decay[at - 1], decay[at])
+  intervals = below.index - above.index
+  above.index + (intervals * (above.smoothed - target)).ceil_div(above.smoothed - below.smoothed)
 }
 
 // Returns the points from when that sound has built up until it's well into its decay.

@@ -91,6 +91,16 @@ test "a decay's pace is that of its first 20 dB, or of their second half if that
   expect cutoff.time_to_fall(surviving_points([900, 800, 701, 701, 701]), 100) is none
 }
 
+// A band with a gap within 5 levels of its cutoff is rejected before its pace is needed.
+test "a gap doesn't change the pace of a steady fall" (offset: u8, size: u8) {
+  from = 6 + Int(offset)
+  levels = List.filled_by(600, index => {
+    if from <= index < from + size { none } else { Level.of(900 - 2 * index) }
+  })
+
+  expect Cutoff { index: 0, steady_level: 900 }.time_to_fall(surviving_points(levels), 100) == 50
+}
+
 test "noise alone, or a sound that never stops, has no cutoff" {
   expect cutoff_of([]) is none
   expect cutoff_of(Room { steady_db: 0.0, ripple_db: 4.0 }.levels()) is none

@@ -51,6 +51,12 @@ test "a break is a drop of 10 dB more than twice the room's own" {
   expect floor_of(levels) == expected
 }
 
+test "a gap that ends 20 dB down doesn't excuse a drop that's too sudden" {
+  var levels = Room {}.levels_with(190, 1000, 300)
+  for index in 190..200 { levels[index] = none }
+  expect floor_of(levels) == 722
+}
+
 test "a drop from within 5 dB of the steady level isn't a break" {
   expect floor_of(Room {}.levels_with(125, 1000, 300)) == 300
   expect floor_of(Room {}.levels_with(126, 1000, 300)) == 850
