@@ -34,6 +34,10 @@ pub fn list_levels(record: Record) -> Text {
 
 pub fn is_listing(file: [u8]) -> Bool { file.starts_with(interval_label) }
 
+pub fn may_begin_listing(beginning: [u8]) -> Bool {
+  is_listing(beginning) or interval_label.bytes.starts_with(beginning)
+}
+
 // Accepts just what rdrpack does, and `?` in place of any level.
 pub fn read_listing(file: [u8]) -> Record {
   var lines = (file.strip_suffix("\n") else file).split('\n')

@@ -8,9 +8,10 @@ import io
 import printf
 import system
 import ./checked { Disagreement, read_record }
-import ./listing { BadLine, is_listing, list_levels, read_listing }
+import ./format
+import ./listing { BadLine, is_listing, list_levels, may_begin_listing, read_listing }
 import ./old_unpacker
-import ./record { BadHeader, Record, first_record }
+import ./record { BadHeader, Record, first_record, may_begin_record }
 import ./report { report }
 
 // Reads packed measurements of how sound fades in a room. report also takes what unpack prints.
@@ -81,13 +82,13 @@ fn print_file(file: cli.File, reading: Reading, render: fn(Record) -> Text) -> O
   }
 
   claim if result is :intact {
-    any io.read returned contents {
+    any read_file returned contents {
       (any read_record(given) returned checked { given == contents and is_intact(checked) })
         or (any read_listing(given) returned listed { given == contents and is_intact(listed) })
     }
   }
 
-  (record, unread_bytes) = decode(io.read(file.path()), reading) catch e {
+  (record, unread_bytes) = decode(read_file(file.path(), reading), reading) catch e {
     return match e {
       io.Error(error) => complain(:unreadable, "{error.unquoted()}")
       BadHeader(_) => complain(:unreadable, "{file}: not a decay record, or its header is damaged")
@@ -109,6 +110,28 @@ fn print_file(file: cli.File, reading: Reading, render: fn(Record) -> Text) -> O
 
 spec fn is_intact(record: Record) -> Bool {
   record.skipped_bytes == 0 and every band in record.bands { not band.levels.has(none) }
+}
+
+// Returns all of a file's bytes, or just enough of them to refuse it.
+fn read_file(path: Path, reading: Reading) -> List<u8> {
+  claim if succeeds
+      and (format.has_header(result) or (reading.takes_listings and is_listing(result))) {
+    last io.File.read_more returned false
+      or any io.File.read_all returned contents { contents == result }
+  }
+
+  file = io.open(path)
+  var bytes = List<u8>()
+  while file.read_more(bytes.size, edit bytes) and reading.may_take(bytes) {
+    // `read_all` notices a file that's rewritten meanwhile, but it can't start a pipe again.
+    if file.stat().kind is :file { return file.read_all() }
+  }
+
+  bytes
+}
+
+fn Reading.may_take(self, beginning: [u8]) -> Bool {
+  may_begin_record(beginning) or (@takes_listings and may_begin_listing(beginning))
 }
 
 // Returns the record, and how many bytes after it were left unread.

@@ -105,6 +105,21 @@ pub fn first_record(file: [u8]) -> [u8] {
   file
 }
 
+// Says whether a file's first bytes hold a sound header, or end before they show that it's bad.
+pub fn may_begin_record(beginning: [u8]) -> Bool {
+  claim if beginning.size >= format.header_size(beginning) {
+    result == format.has_header(beginning)
+  }
+
+  claim every file: List<u8> {
+    if format.has_header(file) and file.starts_with(beginning) { result }
+  }
+
+  if beginning.size < magic.size { return magic.bytes.starts_with(beginning) }
+  _ = read_header(beginning) catch e { return e is cursor.Error(_) }
+  true
+}
+
 fn read_header(file: [u8]) -> Header {
   claim succeeds == format.has_header(file)
   claim if succeeds { result.is_that_of(file) }
