@@ -1,12 +1,11 @@
 # Notes
 
 ## Open questions
-- **Should a band that loses the end of its decay be told "damage hides the noise"?** If a gap runs
-  from mid-decay to the end of the curve, or to padding, the levels before it make up the noise, as
-  below. That noise is too high, and the band can be told that it has too little range. Noise that
-  never changes counts as padding after such a gap. Those rules are left as they were.
+None.
 
 ## Rules that must always hold
+The rules about levels and bands hold for `average` as they do for `report`.
+
 1. Every level from a packed file that's printed or used is the old unpacker's, to the tenth of a
    decibel. If the two readers disagree about anything in a file, I get no results from that file.
 2. A band without enough range above the noise gets no estimate.
@@ -15,6 +14,9 @@
 5. Every band is reported, with an estimate or with the reason why it has none.
 6. For a file of one record, whole or damaged, `report` gives the same rows as for its listing.
 7. A T30 that's over 10% longer than its band's T20 is never shown unmarked.
+8. Every level of a mean curve comes from one surviving level of each used curve, all at the same time
+   from their files' cutoffs.
+9. The order of the files never changes `average`'s table.
 
 ## Other rules
 - What counts as damage, and which levels it loses, is in legacy/FORMAT.md. Nothing is repaired.
@@ -24,6 +26,8 @@
   that level in any other way, the ending is noise.
 - If some of the last tenth is lost, earlier levels make up the number for the noise, as far back as
   the last third. If that isn't enough, the band is rejected.
+- If a band has too little range, and its last level before any padding is lost, it's told "damage
+  hides the noise", and shows no cutoff, noise or range.
 - If a decay levels off or breaks off above that noise, its noise is the level at which it does so.
   - It's followed in blocks as long as a fall of 10 dB, and of at least 10 levels. It levels off at
     the first block whose median isn't 1 dB below the one before, unless that's a rise of 10 dB or more.
@@ -45,3 +49,11 @@
 - Bytes that belong to no run count as damage, even if no level was lost. So does a second record.
 - A listing's first bad line is the one that `rdrpack` would name. If it ends too soon, that's the line
   that's missing.
+- `average` reads every file, even after one is refused, and gives each one's message. It only compares
+  their intervals and frequencies if none was refused.
+- A band's mean uses every curve that has an estimate, isn't straight or has too few levels in its
+  decay, and no others. They're lined up on their files' cutoffs, each the median of the cutoffs of
+  that file's usable curves, or the earlier of two middle ones.
+- A mean curve covers the moments that all its curves reach without their padding. Each level is their
+  mean energy, to the nearest tenth of a decibel, and is lost if any of theirs is.
+- A mean curve is judged as a listing of it would be, so its own ending can count as padding too.
