@@ -69,6 +69,11 @@ pub fn analyze(recorded: [Level?], interval_us: u32) -> Analysis {
   claim (result.verdict is :rejected(:too_little_range))
     == (result.noise is some(low) and result.cutoff is some(high) and high.steady_level - low < 350)
 
+  // Nor is one whose last level before any padding is lost.
+  claim if result.verdict is :rejected(:too_little_range) {
+    without_padding(recorded).last() is some(some(_))
+  }
+
   // A band that lost no level is never rejected for damage.
   claim if result.verdict is :rejected(:noise_damaged | :cutoff_damaged | :stretch_damaged) {
     recorded.has(none)
@@ -104,6 +109,8 @@ pub fn analyze(recorded: [Level?], interval_us: u32) -> Analysis {
   noise = max(background, find_floor(later, cutoff) else background)
   range = Int(cutoff.steady_level) - noise
   if not Method.t20.has_room_in(range) {
+    // If the ending is lost, what stood in for the noise may be part of the decay.
+    if levels.last() is some(none) { return Analysis { verdict: :rejected(:noise_damaged) } }
     return Analysis { noise, cutoff, verdict: :rejected(:too_little_range) }
   }
 

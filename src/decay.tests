@@ -67,7 +67,22 @@ test "silence after the recording doesn't lend range to a weak band" {
 test "damage next to the padding doesn't lend range to a weak band" {
   var levels = Room { noise_db: 60.0 }.levels_with(310, 1000, 0)
   for index in each(289, 309, 310)..each(310, 342) { levels[index] = none }
-  expect verdict_on(levels) is :rejected(:too_little_range)
+  reason: Rejection = if levels.has(none) { :noise_damaged } else { :too_little_range }
+  expect verdict_on(levels) == :rejected(reason)
+}
+
+test "damage hides a weak band's noise only if its very last level is lost" {
+  weak = Room { noise_db: 55.1 }
+  expect analyze(weak.levels_with(999, 1000, none), rooms.interval_us)
+    == Analysis { verdict: :rejected(:noise_damaged) }
+  expect verdict_on(weak.levels_with(900, 999, none)) is :rejected(:too_little_range)
+  expect verdict_on(Room { noise_db: 55.0 }.levels_with(999, 1000, none)) is :estimated(_)
+}
+
+test "a gap from mid-decay to the padding hides the noise" {
+  var levels = Room {}.levels_with(260, 1000, 0)
+  for index in 220..260 { levels[index] = none }
+  expect verdict_on(levels) is :rejected(:noise_damaged)
 }
 
 test "earlier silence doesn't let the padding lend range to a weak band" {

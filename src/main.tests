@@ -416,3 +416,17 @@ test "a gap in a steady fall isn't taken for the noise" with scenarios {
     "1000     4     0.450      60.0      30.0      -  rejected: less than 35 dB above the noise",
   ]))
 }
+
+test "a band that loses the end of its decay is told that damage hides the noise" with scenarios {
+  steep = List.filled_by(35, index => Level.of(max(900 - 30 * max(index - 9, 0), 300)))
+  bands = [
+    Band { hz: 250, levels: two_slopes(20, 300, lost: (27, 36))[..36] },
+    Band { hz: 500, levels: two_slopes(20, 600, lost: (30, 35))[..36] },
+    Band { hz: 1000, levels: steep + [none] },
+  ]
+  with_tool(() => expect_rows(bands, 1, [
+    " 250     9         -         -         -      -  rejected: damage hides the noise",
+    " 500     5     0.450      60.0      30.0      -  rejected: less than 35 dB above the noise",
+    "1000     1     0.450      30.0      60.0  1.000  T30 over 0.550-1.000 s, r2 1.000",
+  ]))
+}
