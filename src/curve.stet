@@ -62,6 +62,15 @@ pub fn mean_level(points: [Point]) -> F64 {
   F64(points.sum(point => Int(point.level))) / F64(points.size)
 }
 
+// Returns the level of the mean energy, to the nearest tenth of a decibel.
+pub fn mean_by_energy(levels: [Level]) -> Level {
+  require not levels.is_empty()
+
+  energy = levels.sum(level => F64(10).pow(F64(level) / 100.0)) / F64(levels.size)
+  tenths = (100.0 * energy.log10()).round().to_int() else panic("a level's energy is above zero")
+  Level.of(tenths) else panic("a mean of levels is a level")
+}
+
 // Returns how many points come before a falling curve passes the threshold. A ragged curve passes
 // it several times. Ending a stretch at one of those would choose its end points by their errors
 // and tilt the line, so this counts the points that are above.

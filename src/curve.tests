@@ -6,6 +6,17 @@ expect surviving_points([5, 5, none, none, 900, 900, 5]).all(point => point.smoo
 expect surviving_points([5, 5, 5, 900, 900, 900, 5, 5, 5])
   .all(point => point.smoothed == point.level)
 
+expect mean_by_energy([900, 840]) == 880
+expect mean_by_energy([-900, -840]) == -860
+expect mean_by_energy([2000, -2000, -2000]) == 1952
+
+test "equal levels are their own mean" {
+  count = each(1, 3, 100)
+  for level in -2000..=2000 {
+    expect mean_by_energy(List.filled(count, Level(level))) == level
+  }
+}
+
 expect crossing([], 0, 2) == 0
 expect crossing(surviving_points([30, 20, 10, 0]), 15, 2) == 2
 expect crossing(surviving_points([30, 14, 25, 10, 16, 0]), 15, 2) == 3

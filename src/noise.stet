@@ -1,5 +1,5 @@
 // Measures a band's background noise.
-import ./curve { Point }
+import ./curve { Point, mean_by_energy }
 import ./levels { Level }
 
 // In tenths of a decibel.
@@ -48,7 +48,5 @@ pub fn background_noise(points: [Point], length: Size) -> Level? {
 
   tail = points.last_items(length / 10)
   if tail.size < length / 10 or tail[0].index < length - length / 3 { return none }
-  energy = tail.sum(point => F64(10).pow(F64(point.level) / 100.0)) / F64(tail.size)
-  tenths = (100.0 * energy.log10()).round().to_int() else panic("a level's energy is above zero")
-  Level.of(tenths) else panic("a mean of levels is a level")
+  mean_by_energy(tail.map(point => point.level))
 }
