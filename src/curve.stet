@@ -48,12 +48,12 @@ fn five_around(levels: [Level], at: Size) -> [Level] {
   levels.first_items(max(at + 3, 5)).last_items(5)
 }
 
-// Of two middle levels, this is the lower.
-pub fn median(take levels: List<Level>) -> Level {
-  require not levels.is_empty()
+// Of two middle values, this is the lower.
+pub fn median<T: Ordered + Copy>(take values: List<T>) -> T {
+  require not values.is_empty()
 
-  levels.sort()
-  levels[(levels.size - 1) / 2]
+  values.sort()
+  values[(values.size - 1) / 2]
 }
 
 pub fn mean_level(points: [Point]) -> F64 {

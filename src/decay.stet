@@ -144,6 +144,10 @@ spec fn has_enough_survivors(stretch: [Level?]) -> Bool {
   surviving_count(stretch) >= 5 and 3 * surviving_count(stretch) >= 2 * stretch.size
 }
 
+pub fn Verdict.seconds(self) -> F64? {
+  if self is :estimated(estimate) { estimate.seconds } else { none }
+}
+
 // How far the steady level is above the noise.
 pub fn Analysis.range(self) -> Int? { Int(try @cutoff?.steady_level) - try @noise }
 

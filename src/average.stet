@@ -1,0 +1,75 @@
+// Combines repeated measurements of a room, band by band.
+import ./curve { median }
+import ./decay { Rejection, Verdict, analyze }
+import ./levels { Level }
+import ./mean { Curve, mean_curve }
+import ./noise { without_padding }
+import ./record { Record }
+
+// A band with no usable curve has a reason only if every record gave the same one.
+pub type Average = mean(Mean) | unusable(Rejection?)
+
+// `spread` is that of the used curves' own estimates, in seconds.
+pub data Mean { used: Size, levels: List<Level?>, spread: F64? }
+
+// One band of one record. It has a curve only if it's usable.
+data Measurement { verdict: Verdict, curve: Curve? }
+
+pub table Mismatch | message: Str {
+  interval         | "its interval differs from the first file's"
+  frequencies      | "its frequencies, or their order, differ from the first file's"
+}
+
+pub fn find_mismatch(first: Record, other: Record) -> Mismatch? {
+  if other.interval_us != first.interval_us { return :interval }
+  if other.bands.map(band => band.hz) != first.bands.map(band => band.hz) { return :frequencies }
+  none
+}
+
+// Returns an average for each band.
+pub fn average(records: [Record]) -> List<Average> {
+  require not records.is_empty()
+  require records.all(record => find_mismatch(records[0], record) is none)
+
+  measured = records.map(measure)
+  List.filled_by(records[0].bands.size, band => combine(measured.map(bands => bands[band])))
+}
+
+fn measure(record: Record) -> List<Measurement> {
+  analyses = record.bands.map(band => analyze(band.levels, record.interval_us))
+  cutoffs = analyses
+    .filter(found => is_usable(found.verdict))
+    .map(found => found.cutoff?.index else panic("a usable curve has a cutoff"))
+
+  List.filled_by(analyses.size, band => {
+    verdict = analyses[band].verdict
+    if not is_usable(verdict) { return Measurement { verdict, curve: none } }
+    levels = without_padding(record.bands[band].levels)
+    Measurement { verdict, curve: Curve { levels, cutoff: median(cutoffs) } }
+  })
+}
+
+fn is_usable(verdict: Verdict) -> Bool {
+  verdict is :estimated(_) | :rejected(:not_straight | :too_fast)
+}
+
+fn combine(measurements: [Measurement]) -> Average {
+  verdicts = measurements.map(measurement => measurement.verdict)
+  curves = measurements.filter_map(measurement => measurement.curve)
+  if curves.is_empty() { return :unusable(shared_reason(verdicts)) }
+  :mean(Mean { used: curves.size, levels: mean_curve(curves), spread: spread_of(verdicts) })
+}
+
+fn shared_reason(verdicts: [Verdict]) -> Rejection? {
+  some(:rejected(reason)) = verdicts.first() else return none
+  if verdicts.all(verdict => verdict == :rejected(reason)) { reason } else { none }
+}
+
+// Returns the sample standard deviation of the estimates, if there are two or more.
+fn spread_of(verdicts: [Verdict]) -> F64? {
+  var times = verdicts.filter_map(verdict => verdict.seconds())
+  if times.size < 2 { return none }
+  times.sort()  // A sum of floats depends on their order.
+  middle = times.sum() / F64(times.size)
+  (times.sum(time => (time - middle).powi(2)) / F64(times.size - 1)).sqrt()
+}

@@ -1,0 +1,79 @@
+import ./decay { Estimate }
+import ./record { Band }
+import ./rooms { Room }
+
+fn record_of(curves: [List<Level?>]) -> Record {
+  bands = List.filled_by(curves.size, at => Band { hz: u16(100 + at), levels: curves[at] })
+  Record { interval_us: rooms.interval_us, bands, skipped_bytes: 0 }
+}
+
+test "a curve is used if it has an estimate, isn't straight or is too fast" {
+  usable = [Room {}.levels(), Room { ripple_db: 8.0 }.levels(), Room { seconds: 0.04 }.levels()]
+  for levels in usable {
+    expect average([record_of([levels])]) == [:mean(Mean { used: 1, levels, spread: none })]
+  }
+
+  unusable: List<(List<Level?>, Rejection)> = [
+    (Room { length: 29 }.levels(), :too_short),
+    (Room {}.levels_with(0, 1000, none), :noise_damaged),
+    (Room { steady_db: 0.0 }.levels(), :no_decay),
+    (Room {}.levels_with(100, 101, none), :cutoff_damaged),
+    (Room { noise_db: 55.1 }.levels(), :too_little_range),
+    (Room {}.levels_with(140, 220, none), :stretch_damaged),
+  ]
+  expect unusable.size + 2 == Rejection.all.size
+
+  good = record_of([usable[0]])
+  for (levels, reason) in unusable {
+    bad = record_of([levels])
+    expect average([bad, bad]) == [:unusable(reason)]
+    expect average([bad, good, bad]) == average([good])
+  }
+}
+
+test "a band has no reason if its records gave different ones" {
+  (short, weak) = (record_of([[900]]), record_of([Room { noise_db: 60.0 }.levels()]))
+  expect average([short, short, weak]) == [:unusable(none)]
+}
+
+fn cutoffs_of(bands: [Room]) -> List<Size?> {
+  record = record_of(bands.map(room => room.levels()))
+  measure(record).map(measurement => measurement.curve?.cutoff)
+}
+
+test "a record's cutoff is the median of its usable curves', or the earlier of the middle two" {
+  (early, middle, late) = (Room { source_off: 90 }, Room {}, Room { source_off: 150 })
+  weak = Room { source_off: 200, noise_db: 60.0 }
+  expect cutoffs_of([late, early, middle]) == [100, 100, 100]
+  expect cutoffs_of([late, weak, early, weak]) == [90, none, 90, none]
+}
+
+test "padding is left out, and so ends the mean" {
+  records = [record_of([Room {}.levels()]), record_of([Room {}.levels_with(800, 1000, 0)])]
+  expect average(records) == [:mean(Mean { used: 2, levels: Room {}.levels()[..800], spread: 0.0 })]
+}
+
+fn estimated(seconds: F64) -> Verdict {
+  :estimated(Estimate { seconds, method: :t30, first: 0, last: 9, r_squared: 1.0 })
+}
+
+test "the spread is the sample standard deviation of the unrounded estimates" {
+  ragged = Verdict.rejected(:not_straight)
+  expect spread_of([estimated(3.0), ragged, estimated(1.0), estimated(2.0)]) == 1.0
+  expect spread_of([estimated(1.0004), estimated(1.0006)])?.to_fixed(5) == "0.00014"
+  expect spread_of([estimated(3.0), ragged]) is none
+}
+
+test "the order of the estimates doesn't change a bit of their spread" (milliseconds: List<u16>) {
+  verdicts = milliseconds.map(time => estimated(F64(time) / 1000.0))
+  expect spread_of(verdicts.reversed()) == spread_of(verdicts)
+}
+
+test "records have to have the same interval and frequencies, but not the same length" {
+  first = record_of([[900], [900]])
+  expect find_mismatch(first, record_of([[800, 700], [800, none]])) is none
+  expect find_mismatch(first, Record { ..first, interval_us: 5001 }) == :interval
+  expect find_mismatch(first, Record { ..first, bands: first.bands.reversed() }) == :frequencies
+  expect find_mismatch(first, record_of([[900]])) == :frequencies
+  expect find_mismatch(first, record_of([[900], [900], [900]])) == :frequencies
+}
