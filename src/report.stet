@@ -1,5 +1,6 @@
-// Shows a record's estimates and rejected bands as a table.
+// Shows the estimates and rejected bands of a record, or of an average of several, as a table.
 import unicode { Align }
+import ./average { Average, average }
 import ./decay { Verdict, analyze }
 import ./record { Band, Record }
 
@@ -60,6 +61,47 @@ fn row(band: Band, interval_us: u32) -> List<Text> {
 }
 
 spec fn cell(cells: [Text], column: Column) -> Str { cells.get(Int(column)) else "" }
+
+pub fn report_average(records: [Record]) -> Text {
+  alignments = widened(Column.all.map(column => column.align), used: :right, spread: :right)
+  unicode.format_table(average_rows(records), alignments)
+}
+
+fn average_rows(records: [Record]) -> List<List<Text>> {
+  first = records[0]
+  var lines = List<List<Text>>()
+  lines.push(widened(Column.all.map(column => "{column.title}"), used: "used", spread: "spread s"))
+  for at, combined in average(records) {
+    lines.push(average_row(first.bands[at].hz, combined, first.interval_us))
+  }
+
+  lines
+}
+
+fn average_row(hz: u16, combined: Average, interval_us: u32) -> List<Text> {
+  match combined {
+    :mean(mean) => {
+      cells = row(Band { hz, levels: mean.levels }, interval_us)
+      widened(cells, used: "{mean.used}", spread: mean.spread?.to_fixed(3) else unknown)
+    }
+    :unusable(reason) => {
+      cells: List<Text> = Column.all.map(column => match column {
+        :frequency => "{hz}"
+        :basis => "rejected: {reason?.message else "no curve is usable"}"
+        else => unknown
+      })
+
+      widened(cells, used: "0", spread: unknown)
+    }
+  }
+}
+
+// Adds an average's two columns to a report's.
+fn widened<T>(take cells: List<T>, take used: T, take spread: T) -> List<T> {
+  cells.insert(Int(Column.decay_time) + 1, spread)
+  cells.insert(Int(Column.frequency) + 1, used)
+  cells
+}
 
 fn decay_time(verdict: Verdict) -> Text {
   if verdict is :estimated(estimate) { estimate.seconds.to_fixed(3) } else { unknown }

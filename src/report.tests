@@ -34,6 +34,45 @@ test "every kind of verdict is shown, with the measures that were found" {
     """
 }
 
+test "an average shows how many curves it used, and their spread even if the mean is rejected" {
+  (short, weak) = (Room { length: 29 }.levels(), Room { noise_db: 60.0 }.levels())
+  pairs = [
+    [Room {}.levels(), Room { steady_db: 84.0 }.levels()],
+    [weak, Room {}.levels()],
+    [Room {}.levels_with(130, 160, none), Room { seconds: 1.6 }.levels_with(160, 190, none)],
+    [weak, weak],
+    [weak, short],
+  ]
+
+  records = List.filled_by(2, file => {
+    bands = List.filled_by(pairs.size, at => Band { hz: u16(100 + at), levels: pairs[at][file] })
+    Record { interval_us: rooms.interval_us, bands, skipped_bytes: 0 }
+  })
+
+  expect report_average(records) == """
+     Hz  used  lost  cutoff s  noise dB  range dB  T60 s  spread s  basis
+    100     2     0     0.500      30.0      58.0  1.500     0.000  T30 over 0.625-1.370 s, r2 1.000
+    101     1     0     0.500      30.0      60.0  1.500         -  T30 over 0.625-1.370 s, r2 1.000
+    102     2    60     0.500      30.0      60.0      -     0.071  rejected: damage hides the decay
+    103     0     -         -         -         -      -         -  rejected: less than 35 dB above the noise
+    104     0     -         -         -         -      -         -  rejected: no curve is usable
+
+    """
+}
+
+// The first band ends 300 levels before its file's cutoff, and the other file starts 100 before.
+test "an empty mean is too short" {
+  (early, late) =
+    (Room {}.levels_with(500, 1000, 0), Room { source_off: 800, seconds: 0.2 }.levels())
+  records = [late, early].map(levels => {
+    bands = [Band { hz: 1, levels: early }, Band { hz: 2, levels }, Band { hz: 3, levels }]
+    Record { interval_us: rooms.interval_us, bands, skipped_bytes: 0 }
+  })
+
+  expect average_rows(records)[1]
+    == ["1", "2", "0", "-", "-", "-", "-", "0.000", "rejected: the record is too short"]
+}
+
 // For a curve that never rises, returns the least-squares fall for each interval, from 5 dB below
 // 90 dB down to `bottom`, as an exact fraction. Returns none if that's fewer than 5 levels.
 fn exact_fall(levels: [Int], bottom: Int) -> (i128, i128)? {
