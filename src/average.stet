@@ -1,6 +1,6 @@
 // Combines repeated measurements of a room, band by band.
 import ./curve { median }
-import ./decay { Rejection, Verdict, analyze }
+import ./decay { Analysis, Rejection, Verdict, analyze }
 import ./levels { Level }
 import ./mean { Curve, mean_curve }
 import ./noise { without_padding }
@@ -37,16 +37,24 @@ pub fn average(records: [Record]) -> List<Average> {
 
 fn measure(record: Record) -> List<Measurement> {
   analyses = record.bands.map(band => analyze(band.levels, record.interval_us))
-  cutoffs = analyses
-    .filter(found => is_usable(found.verdict))
-    .map(found => found.cutoff?.index else panic("a usable curve has a cutoff"))
-
+  cutoff = shared_cutoff(analyses)
   List.filled_by(analyses.size, band => {
     verdict = analyses[band].verdict
     if not is_usable(verdict) { return Measurement { verdict, curve: none } }
     levels = without_padding(record.bands[band].levels)
-    Measurement { verdict, curve: Curve { levels, cutoff: median(cutoffs) } }
+    Measurement {
+      verdict,
+      curve: Curve { levels, cutoff: cutoff else panic("this curve has one") },
+    }
   })
+}
+
+// The source stops in every band at once, and a ragged band's own cutoff is unreliable. Returns
+// none if no curve is usable.
+fn shared_cutoff(analyses: [Analysis]) -> Size? {
+  usable = analyses.filter(found => is_usable(found.verdict))
+  if usable.is_empty() { return none }
+  median(usable.map(found => found.cutoff?.index else panic("a usable curve has a cutoff")))
 }
 
 fn is_usable(verdict: Verdict) -> Bool {
