@@ -88,8 +88,15 @@ fn print_file(file: cli.File, reading: Reading, render: fn(Record) -> Text) -> O
     }
   }
 
-  (record, unread_bytes) = decode(read_file(file.path(), reading), reading) catch e {
-    return match e {
+  (record, unread_bytes) = load(file, reading) catch refusal { return refusal }
+  print(render(record)) catch outcome { return outcome }
+  check_damage(file, record, unread_bytes)
+}
+
+// Returns what `decode` does, or says why the file is refused, and fails with that outcome.
+fn load(file: cli.File, reading: Reading) -> (Record, Int) {
+  decode(read_file(file.path(), reading), reading) catch e {
+    fail match e {
       io.Error(error) => complain(:unreadable, "{error.unquoted()}")
       BadHeader(_) => complain(:unreadable, "{file}: not a decay record, or its header is damaged")
       BadLine(line) => complain(:unreadable, "{file}: line {line.number}: expected {line.expected}")
@@ -98,8 +105,13 @@ fn print_file(file: cli.File, reading: Reading, render: fn(Record) -> Text) -> O
         complain(:disagreed, "{file}: the unpackers disagree on {describe(what)}")
     }
   }
+}
 
-  io.write_stdout(render(record)) catch e { return complain(:output_lost, "output was lost: {e}") }
+fn print(text: Str) {
+  io.write_stdout(text) catch e { fail complain(:output_lost, "output was lost: {e}") }
+}
+
+fn check_damage(file: cli.File, record: Record, unread_bytes: Int) -> Outcome {
   lost = record.bands.sum(band => band.lost_count())
   skipped = record.skipped_bytes + unread_bytes
   if lost == 0 and skipped == 0 { return :intact }
