@@ -1,4 +1,5 @@
 // decay report FILE...
+// decay average FILE...
 // decay unpack FILE
 //
 // Reads room decay records, and checks each packed one against the old C unpacker.
@@ -7,16 +8,19 @@ import glue
 import io
 import printf
 import system
+import ./average { find_mismatch }
 import ./checked { Disagreement, read_record }
 import ./format
 import ./listing { BadLine, is_listing, list_levels, may_begin_listing, read_listing }
 import ./old_unpacker
 import ./record { BadHeader, Record, first_record, may_begin_record }
-import ./report { report }
+import ./report { report, report_average }
 
-// Reads packed measurements of how sound fades in a room. report also takes what unpack prints.
+// Reads packed measurements of how sound fades in a room. report and average also take what unpack
+// prints.
 type Command =
   | report(files: Files)    // estimate each band's time to fade by 60 dB
+  | average(files: Files)   // do the same for the mean of repeated measurements
   | unpack(file: cli.File)  // print every level, in tenths of a decibel
 
 type Files = List<cli.File> where it.size > 0
@@ -28,6 +32,7 @@ table Outcome | code: u8 {
   intact      | 0
   damaged     | 1
   unreadable  | 2
+  mismatched  | 2
   output_lost | 3
   disagreed   | 4
 }
@@ -56,6 +61,7 @@ fn main() -> u8 {
   command = cli.read<Command>("decay") catch e { return cli.report(e) }
   match command {
     :report(files) => report_all(files)
+    :average(files) => average_all(files)
     :unpack(file) => print_file(file, :to_unpack, list_levels).code
   }
 }
@@ -73,6 +79,33 @@ fn report_all(files: [cli.File]) -> u8 {
   }
 
   worst
+}
+
+fn average_all(files: Files) -> u8 {
+  var records = List<Record>(), worst = Outcome.intact.code
+  for file in files { worst = max(worst, collect_file(file, edit records).code) }
+  if records.size < files.size { return worst }
+  print_average(files, records) catch outcome { return max(worst, outcome.code) }
+  worst
+}
+
+// Adds the file's record to the others, unless it's refused.
+fn collect_file(file: cli.File, edit records: List<Record>) -> Outcome {
+  (record, unread_bytes) = load(file, :to_report) catch refusal { return refusal }
+  outcome = check_damage(file, record, unread_bytes)
+  records.push(record)
+  outcome
+}
+
+fn print_average(files: [cli.File], records: [Record]) {
+  for at, record in records {
+    if find_mismatch(records[0], record) is some(mismatch) {
+      fail complain(:mismatched, "{files[at]}: {mismatch.message}")
+    }
+  }
+
+  noun = if files.size == 1 { "file" } else { "files" }
+  print("average of {files.size} {noun}\n{report_average(records)}\n")
 }
 
 // Prints the file's record as `render` shows it.

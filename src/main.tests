@@ -74,15 +74,16 @@ test "a file that can't be read exits with 2" with scenarios {
 
 test "a wrong command line exits with 2" with scenarios {
   with_tool(() => {
-    for command in ["", "report", "unpack small small", "pack small"] {
+    for command in ["", "report", "average", "unpack small small", "pack small"] {
       expect run_command(command) is CommandResult { exit_code: 2, stdout: "", .. }
     }
   })
 }
 
 test "lost output exits with 3" with scenarios {
+  command = each("unpack", "average")
   with_tool(() => {
-    process = start_command("unpack small")
+    process = start_command("{command} small")
     process.close_output()
     expect process.wait_for_exit(1m) == 3
   })
@@ -103,7 +104,7 @@ test "if the unpackers disagree, nothing is printed" with scenarios {
     OldBand { hz: 500, levels: [900, 897, 893] },
     OldBand { hz: 1000, levels: [3, 1, -4] },
   ]
-  command = each("unpack", "report")
+  command = each("unpack", "report", "average")
   OldUnpacker.unpack.answer_next(OldRecord { interval_us: 5000, bands })
   with_tool(() => {
     expect run_command("{command} small") == CommandResult {
@@ -429,4 +430,74 @@ test "a band that loses the end of its decay is told that damage hides the noise
     " 500     5     0.450      60.0      30.0      -  rejected: less than 35 dB above the noise",
     "1000     1     0.450      30.0      60.0  1.000  T30 over 0.550-1.000 s, r2 1.000",
   ]))
+}
+
+const hall_average = """
+  average of 1 file
+    Hz  used  lost  cutoff s  noise dB  range dB  T60 s  spread s  basis
+   500     1     0     0.500      30.0      60.0  1.500         -  T30 over 0.625-1.370 s, r2 1.000
+  1000     0     -         -         -         -      -         -  rejected: less than 35 dB above the noise
+
+
+  """
+
+test "average takes packed files and listings, and counts a file each time" with scenarios {
+  with_tool(() => {
+    write_file("hall", hall_file())
+    write_file("hall.txt", run_command("unpack hall").stdout)
+    expect run_command("average hall") == CommandResult { stdout: hall_average }
+    expect run_command("average hall hall.txt hall") == CommandResult {
+      stdout: hall_average
+        .replace("1 file", "3 files")
+        .replace(" 500     1", " 500     3")
+        .replace("1.500         -", "1.500     0.000"),
+    }
+  })
+}
+
+test "average has report's messages and exit code, but no table after a refusal" with scenarios {
+  names = ["hall", "cut", "joined", "gone", "empty", "bad.txt"]
+  (first, second) = (each(0..6), each(0..6))
+  with_tool(() => {
+    write_file("hall", hall_file())
+    write_file("cut", small_file()[..36])
+    write_file("joined", hall_file()[..1467] + booth_file())
+    write_file("empty", "")
+    write_file("bad.txt", "interval_us 5000\nhz 500 1000\n900 900\n900\n")
+    reported = run_command("report {names[first]} {names[second]}")
+    averaged = run_command("average {names[first]} {names[second]}")
+    expect averaged.exit_code == reported.exit_code and averaged.stderr == reported.stderr
+    expect averaged.stdout.is_empty() == (max(first, second) >= 3)
+  })
+}
+
+test "a disagreement about one file leaves no average" with scenarios {
+  OldUnpacker.unpack.answer_next(none)
+  with_tool(() => {
+    expect run_command("average small small") == CommandResult {
+      exit_code: 4,
+      stderr: "decay: small: the unpackers disagree on the header\n",
+    }
+  })
+}
+
+test "average names the first file that differs, unless any is refused" with scenarios {
+  with_tool(() => {
+    write_file("cut", small_file()[..36])
+    write_file("slow", tiny_listing.replace("5000", "5001"))
+    write_file("swapped", tiny_listing.replace("500\t1000", "1000 500"))
+    expect run_command("average small small swapped slow") == CommandResult {
+      exit_code: 2,
+      stderr: "decay: swapped: its frequencies, or their order, differ from the first file's\n",
+    }
+
+    expect run_command("average small slow swapped cut") == CommandResult {
+      exit_code: 2,
+      stderr: "decay: cut: damaged, with 3 levels lost and 0 bytes skipped\n"
+        + "decay: slow: its interval differs from the first file's\n",
+    }
+
+    expect run_command("average small slow gone")
+      == CommandResult { exit_code: 2, stderr: "decay: gone: no such file or folder\n" }
+  })
 }
