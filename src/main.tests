@@ -501,3 +501,131 @@ test "average names the first file that differs, unless any is refused" with sce
       == CommandResult { exit_code: 2, stderr: "decay: gone: no such file or folder\n" }
   })
 }
+
+// A band that's steady until index `cutoff`, and then falls by `step` at each index to the noise.
+data Fade {
+  hz: u16,
+  steady: Int = 900,
+  cutoff: Int = 9,
+  step: Int = 20,
+  noise: Int = 300,
+  length: Size = 70,
+}
+
+fn Fade.band(self) -> Band {
+  levels = List.filled_by(@length, index => {
+    Level.of(max(@steady - @step * max(index - @cutoff, 0), @noise))
+  })
+
+  Band { hz: @hz, levels }
+}
+
+// Returns the band with its levels in from..to replaced.
+fn Fade.band_with(self, from: Int, to: Int, replacement: Level?) -> Band {
+  var band = @band()
+  for index in from..to { band.levels[index] = replacement }
+  band
+}
+
+// Returns the band with most of its decay 4 dB too high and too low by turns.
+fn Fade.ragged_band(self) -> Band {
+  var band = @band()
+  for index in @cutoff + 3..@cutoff + 25 {
+    if edit band.levels[index] is some(level) {
+      level += if index % 2 == 0 { 40 } else { -40 }
+    }
+  }
+
+  band
+}
+
+// Averages listings of these bands, with 50 ms between levels. Only the first may be damaged.
+fn expect_average(files: [List<Band>], exit_code: u8, lines: [Str]) {
+  var command = "average"
+  for at, bands in files {
+    write_file("{at}.txt", list_levels(Record { interval_us: 50_000, bands, skipped_bytes: 0 }))
+    command.add(" {at}.txt")
+  }
+
+  result = run_command(command)
+  expect result.stdout == "average of {files.size} files\n{lines.join("\n")}\n\n"
+  expect result.exit_code == exit_code
+  expect result.stderr.contains("0.txt: damaged") == (exit_code == 1)
+}
+
+test "files may differ in length, loudness and cutoff" with scenarios {
+  files: List<List<Band>> = [
+    [Fade { hz: 500 }.band(), Fade { hz: 1000 }.band()],
+    [
+      Fade { hz: 500, steady: 840, cutoff: 15, noise: 240, length: 80 }.band(),
+      Fade { hz: 1000, cutoff: 15, step: 16, length: 80 }.band(),
+    ],
+  ]
+  with_tool(() => expect_average(files, 0, [
+    "  Hz  used  lost  cutoff s  noise dB  range dB  T60 s  spread s  basis",
+    " 500     2     0     0.450      28.0      60.0  1.500     0.000  T30 over 0.600-1.300 s, r2 1.000",
+    "1000     2     0     0.450      30.0      60.0  1.758     0.265  T30 over 0.600-1.450 s, r2 1.000",
+  ]))
+}
+
+test "ragged curves get an estimate together, and each file's bands move as one" with scenarios {
+  files: List<List<Band>> = [
+    [Fade { hz: 100 }.ragged_band(), Fade { hz: 500 }.band(), Fade { hz: 1000 }.band()],
+    [
+      Fade { hz: 100, cutoff: 12 }.ragged_band(),
+      Fade { hz: 500, cutoff: 12 }.band(),
+      Fade { hz: 1000, cutoff: 14 }.band(),
+    ],
+  ]
+  with_tool(() => expect_average(files, 0, [
+    "  Hz  used  lost  cutoff s  noise dB  range dB  T60 s  spread s  basis",
+    " 100     2     0     0.450      30.0      60.0  1.500         -  T30 over 0.650-1.350 s, r2 1.000",
+    " 500     2     0     0.450      30.0      60.0  1.500     0.000  T30 over 0.600-1.300 s, r2 1.000",
+    "1000     2     0     0.500      30.0      60.0  1.500     0.000  T30 over 0.650-1.350 s, r2 1.000",
+  ]))
+}
+
+test "a band with no usable curve is still reported" with scenarios {
+  files = [
+    [Fade { hz: 125, noise: 600 }, Fade { hz: 250, noise: 600 }, Fade { hz: 500 }],
+    [
+      Fade { hz: 125, noise: 580 },
+      Fade { hz: 250, steady: 400, step: 0 },
+      Fade { hz: 500, noise: 600 },
+    ],
+    [Fade { hz: 125, noise: 560 }, Fade { hz: 250, noise: 600 }, Fade { hz: 500, noise: 500 }],
+  ].map(fades => fades.map(fade => fade.band()))
+  with_tool(() => expect_average(files, 0, [
+    " Hz  used  lost  cutoff s  noise dB  range dB  T60 s  spread s  basis",
+    "125     0     -         -         -         -      -         -  rejected: less than 35 dB above the noise",
+    "250     0     -         -         -         -      -         -  rejected: no curve is usable",
+    "500     2     0     0.450      47.0      43.0  1.500     0.000  T20 over 0.600-1.050 s, r2 1.000",
+  ]))
+}
+
+test "a mean has the gaps of just the curves that it uses" with scenarios {
+  files: List<List<Band>> = [
+    [
+      Fade { hz: 500, steady: 960 }.band_with(16, 19, none),
+      Fade { hz: 1000, step: 16 }.band_with(8, 11, none),
+    ],
+    [Fade { hz: 500, cutoff: 11 }.band(), Fade { hz: 1000, cutoff: 11 }.band()],
+  ]
+  with_tool(() => expect_average(files, 1, [
+    "  Hz  used  lost  cutoff s  noise dB  range dB  T60 s  spread s  basis",
+    " 500     2     3     0.450      30.0      64.0  1.500     0.000  T30 over 0.600-1.300 s, r2 1.000",
+    "1000     1     0     0.550      30.0      60.0  1.500         -  T30 over 0.700-1.400 s, r2 1.000",
+  ]))
+}
+
+test "a mean can be curved, and padding lends it no range" with scenarios {
+  files: List<List<Band>> = [
+    [Fade { hz: 250, step: 30 }.band(), Fade { hz: 500, noise: 500 }.band_with(50, 70, 0)],
+    [Fade { hz: 250, steady: 700, step: 10 }.band(), Fade { hz: 500 }.band()],
+  ]
+  with_tool(() => expect_average(files, 0, [
+    " Hz  used  lost  cutoff s  noise dB  range dB  T60 s  spread s  basis",
+    "250     2     0     0.450      30.0      57.0  1.339     1.414  T30 over 0.550-1.200 s, r2 0.982, curved: T20 1.097",
+    "500     2     0     0.450      47.0      43.0  1.500     0.000  T20 over 0.600-1.050 s, r2 1.000",
+  ]))
+}
