@@ -1,3 +1,4 @@
+import random
 import ./decay { Estimate }
 import ./record { Band }
 import ./rooms { Room }
@@ -76,4 +77,101 @@ test "records have to have the same interval and frequencies, but not the same l
   expect find_mismatch(first, Record { ..first, bands: first.bands.reversed() }) == :frequencies
   expect find_mismatch(first, record_of([[900]])) == :frequencies
   expect find_mismatch(first, record_of([[900], [900], [900]])) == :frequencies
+}
+
+// The ticket's rules, a moment at a time. It shares only what `report` does with the real code.
+fn model_average(records: [Record], band: Size) -> Average {
+  var curves = List<Map<Int, Level?>>(), times = List<F64>(), reasons = Set<Rejection>()
+  for record in records {
+    levels = record.bands[band].levels
+    match analyze(levels, record.interval_us).verdict {
+      :estimated(estimate) => times.push(estimate.seconds)
+      :rejected(reason) => _ = reasons.add(reason)
+    }
+
+    if model_cutoff(levels) is none { continue }
+    cutoffs = record.bands.filter_map(other => model_cutoff(other.levels)).sorted()
+    cutoff = cutoffs[cutoffs.size.ceil_div(2) - 1]
+    var by_moment = Map<Int, Level?>()
+    for index, level in without_padding(levels) { by_moment[index - cutoff] = level }
+    curves.push(by_moment)
+  }
+
+  if curves.is_empty() {
+    return :unusable(if reasons.size == 1 { reasons.keys()[0] } else { none })
+  }
+
+  moments = curves[0].keys().filter(moment => curves.all(curve => curve.has(moment)))
+  levels = moments.map(moment => model_level(curves, moment))
+  :mean(Mean { used: curves.size, levels, spread: model_spread(times) })
+}
+
+fn model_cutoff(levels: [Level?]) -> Size? {
+  found = analyze(levels, rooms.interval_us)
+  match found.verdict {
+    :estimated(_) | :rejected(:not_straight) | :rejected(:too_fast) => found.cutoff?.index
+    else => none
+  }
+}
+
+fn model_level(curves: [Map<Int, Level?>], moment: Int) -> Level? {
+  var energy = 0.0
+  for curve in curves {
+    some(some(level)) = curve.get(moment) else return none
+    energy += F64(10).pow(F64(level) / 100.0) / F64(curves.size)
+  }
+
+  Level.of(try (100.0 * energy.log10() + 0.5).floor().to_int())
+}
+
+fn model_spread(times: [F64]) -> F64? {
+  if times.size < 2 { return none }
+  squares = times.sum(one => times.sum(other => (one - other) * (one - other)))
+  (squares / F64(2 * times.size * (times.size - 1))).sqrt()
+}
+
+// Returns a curve that may be weak, ragged, fast or padded, or have a gap.
+fn random_curve(edit rng: random.Rng, length: Size) -> List<Level?> {
+  var levels = Room {
+    seconds: 0.02 + 0.3 * rng.float(),
+    steady_db: 55.0 + 45.0 * rng.float(),
+    ripple_db: 6.0 * rng.float(),
+    seed: u64(rng.below(1000)),
+    source_off: rng.below(length - 30),
+    length,
+  }.levels()
+
+  if rng.below(3) == 0 {
+    for index in rng.below(length)..length { levels[index] = 0 }
+  }
+
+  if rng.below(3) == 0 { levels[rng.below(length)] = none }
+  levels
+}
+
+type Few = Int where 1 <= it <= 5
+
+test "an average agrees with a slow model, in any order" (files: Few, bands: Few, seed: u64) {
+  var rng = random.new(seed)
+  var records = List.filled_by(files, _ => {
+    length = 60 + rng.below(140)
+    record_of(List.filled_by(bands, _ => random_curve(edit rng, length)))
+  })
+
+  averages = average(records)
+  expect averages.size == bands
+  for band, combined in averages {
+    expected = model_average(records, band)
+    if combined is :mean(mean) and mean.spread is some(spread) {
+      expect expected is :mean(model)
+        and Mean { ..model, spread } == mean
+        and model.spread is some(other)
+        and (spread - other).abs() < 1e-12
+    } else {
+      expect combined == expected
+    }
+  }
+
+  rng.shuffle(edit records)
+  expect average(records) == averages
 }
