@@ -19,10 +19,10 @@ BANDS = [
 ]
 
 
-def curve(hz, seconds, steady_db, noise_db):
+def curve(hz, seconds, steady_db, noise_db, relative_width):
     fade = 10 ** (-6 * INTERVAL / seconds)
     # A narrow band has few independent samples in each interval, so its energy varies more.
-    samples = hz / math.sqrt(2) * INTERVAL
+    samples = hz * relative_width * INTERVAL
     noise = 10 ** (noise_db / 10)
     room, meter = 0, noise
     for index in range(LENGTH):
@@ -33,8 +33,14 @@ def curve(hz, seconds, steady_db, noise_db):
         yield round(100 * math.log10(meter))
 
 
-random.seed(int(sys.argv[1]) if len(sys.argv) > 1 else 0)
-print("interval_us", round(INTERVAL * 1e6))
-print("hz", *(band[0] for band in BANDS))
-for row in zip(*(curve(*band) for band in BANDS)):
-    print(*row)
+def print_measurement(bands, octaves_per_band):
+    relative_width = 2 ** (octaves_per_band / 2) - 2 ** (-octaves_per_band / 2)
+    random.seed(int(sys.argv[1]) if len(sys.argv) > 1 else 0)
+    print("interval_us", round(INTERVAL * 1e6))
+    print("hz", *(band[0] for band in bands))
+    for row in zip(*(curve(*band, relative_width) for band in bands)):
+        print(*row)
+
+
+if __name__ == "__main__":
+    print_measurement(BANDS, octaves_per_band=1)

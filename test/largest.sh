@@ -1,6 +1,6 @@
 #!/bin/sh
-# Runs the largest record that the format holds, 255 bands of 65,535 levels, through both commands,
-# and its listing through report.
+# Runs the largest record that the format holds, 255 bands of 65,535 levels, through every command,
+# and its listing through report and average.
 set -eu
 . "$(dirname "$0")/helpers.sh"
 build_old_tools
@@ -24,3 +24,6 @@ expect_exit 0 "$PROGRAM" report large.rdr
 sed 's/large.rdr/large.txt/' out > expected
 expect_exit 0 "$PROGRAM" report large.txt
 cmp expected out
+
+expect_exit 0 "$PROGRAM" average large.rdr large.txt
+[ "$(grep -c ' 2  *0  *1.000  *30.0  *60.0  1.200  *0.000  T30' out)" = 255 ]
