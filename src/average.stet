@@ -31,11 +31,43 @@ pub fn average(records: [Record]) -> List<Average> {
   require not records.is_empty()
   require records.all(record => find_mismatch(records[0], record) is none)
 
+  // Each band's average comes from that band of every record.
+  claim result.size == records[0].bands.size
+  claim every band, combined in result {
+    identical(combined, combine(records.map(measure).map(bands => bands[band])))
+  }
+
   measured = records.map(measure)
   List.filled_by(records[0].bands.size, band => combine(measured.map(bands => bands[band])))
 }
 
 fn measure(record: Record) -> List<Measurement> {
+  claim result.size == record.bands.size
+
+  // Every usable curve is used, and no other.
+  claim every at, band in record.bands {
+    (result[at].curve is not none)
+      == (analyze(band.levels, record.interval_us).verdict is :estimated(_)
+        | :rejected(:not_straight)
+        | :rejected(:too_fast))
+  }
+
+  // No curve without enough range gets into a mean.
+  claim every at, band in record.bands {
+    if result[at].curve is not none {
+      analyze(band.levels, record.interval_us).range() is some(range) and range >= 350
+    }
+  }
+
+  // A curve is its own band's, and all of a record's curves move together.
+  claim every at, band in record.bands {
+    if result[at].curve is some(curve) {
+      curve.levels == without_padding(band.levels) and every other in result {
+        if other.curve is some(theirs) { theirs.cutoff == curve.cutoff }
+      }
+    }
+  }
+
   analyses = record.bands.map(band => analyze(band.levels, record.interval_us))
   cutoff = shared_cutoff(analyses)
   List.filled_by(analyses.size, band => {
@@ -62,6 +94,12 @@ fn is_usable(verdict: Verdict) -> Bool {
 }
 
 fn combine(measurements: [Measurement]) -> Average {
+  spec usable = measurements.filter_map(measurement => measurement.curve)
+  claim match result {
+    :mean(mean) => 0 < mean.used == usable.size and mean.levels == mean_curve(usable)
+    :unusable(_) => usable.is_empty()
+  }
+
   verdicts = measurements.map(measurement => measurement.verdict)
   curves = measurements.filter_map(measurement => measurement.curve)
   if curves.is_empty() { return :unusable(shared_reason(verdicts)) }

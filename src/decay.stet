@@ -61,6 +61,10 @@ pub type Analysis {
   }
   // Nor does one whose line fits badly.
   claim if @verdict is :estimated(estimate) { estimate.r_squared >= 0.9 }
+  // A decay's shape is only judged if it has enough range.
+  claim if @verdict is :rejected(:not_straight | :too_fast) {
+    @noise is some(noise) and @cutoff is some(cutoff) and cutoff.steady_level - noise >= 350
+  }
   // Only a T30 is marked as curved.
   claim if @curved_t20 is not none { @verdict is :estimated(estimate) and estimate.method == :t30 }
 

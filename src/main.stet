@@ -50,6 +50,15 @@ claim before report(shown) {
     or (last read_listing returned listed and listed == shown)
 }
 
+claim before report_average(averaged) {
+  every record in averaged { was_read(record) }
+}
+
+spec fn was_read(record: Record) -> Bool {
+  (any read_record returned checked { checked == record })
+    or (any read_listing returned listed { listed == record })
+}
+
 claim before read_listing(text) { text.starts_with("interval_us") }
 claim before list_levels(shown) { last read_record returned checked and checked == shown }
 claim never uses record.unpack except [read_record]
@@ -57,6 +66,7 @@ claim never uses record.unpack except [read_record]
 fn main() -> u8 {
   // Whatever happens later, no file's outcome is hidden by a lower code.
   claim every print_file(_, _, _) returned outcome { outcome.code <= result }
+  claim every collect_file(_, _) returned outcome { outcome.code <= result }
 
   command = cli.read<Command>("decay") catch e { return cli.report(e) }
   match command {
@@ -82,6 +92,17 @@ fn report_all(files: [cli.File]) -> u8 {
 }
 
 fn average_all(files: Files) -> u8 {
+  // There's no table if any file is refused, or differs from the first.
+  claim before report_average(averaged) {
+    averaged.size == files.size
+      and load.calls.size == files.size
+      and load never failed
+      and every record in averaged {
+        record.interval_us == averaged[0].interval_us
+          and record.bands.map(band => band.hz) == averaged[0].bands.map(band => band.hz)
+      }
+  }
+
   var records = List<Record>(), worst = Outcome.intact.code
   for file in files { worst = max(worst, collect_file(file, edit records).code) }
   if records.size < files.size { return worst }
@@ -91,6 +112,8 @@ fn average_all(files: Files) -> u8 {
 
 // Adds the file's record to the others, unless it's refused.
 fn collect_file(file: cli.File, edit records: List<Record>) -> Outcome {
+  claim if result is :intact { was_read_intact() }
+
   (record, unread_bytes) = load(file, :to_report) catch refusal { return refusal }
   outcome = check_damage(file, record, unread_bytes)
   records.push(record)
@@ -114,12 +137,7 @@ fn print_file(file: cli.File, reading: Reading, render: fn(Record) -> Text) -> O
     read_record returned _ or (reading is :to_report and read_listing returned _)
   }
 
-  claim if result is :intact {
-    any read_file returned contents {
-      (any read_record(given) returned checked { given == contents and is_intact(checked) })
-        or (any read_listing(given) returned listed { given == contents and is_intact(listed) })
-    }
-  }
+  claim if result is :intact { was_read_intact() }
 
   (record, unread_bytes) = load(file, reading) catch refusal { return refusal }
   print(render(record)) catch outcome { return outcome }
@@ -151,6 +169,13 @@ fn check_damage(file: cli.File, record: Record, unread_bytes: Int) -> Outcome {
   losses = "{lost.with_noun("level", "levels")} lost"
   skips = "{skipped.with_noun("byte", "bytes")} skipped"
   complain(:damaged, "{file}: damaged, with {losses} and {skips}")
+}
+
+spec fn was_read_intact() -> Bool {
+  any read_file returned contents {
+    (any read_record(given) returned checked { given == contents and is_intact(checked) })
+      or (any read_listing(given) returned listed { given == contents and is_intact(listed) })
+  }
 }
 
 spec fn is_intact(record: Record) -> Bool {

@@ -68,6 +68,12 @@ pub fn report_average(records: [Record]) -> Text {
 }
 
 fn average_rows(records: [Record]) -> List<List<Text>> {
+  // No band is left out, and each row is its own band's.
+  claim result.size == 1 + records[0].bands.size
+  claim every at, band in records[0].bands {
+    result[1 + at] == average_row(band.hz, average(records)[at], records[0].interval_us)
+  }
+
   first = records[0]
   var lines = List<List<Text>>()
   lines.push(widened(Column.all.map(column => "{column.title}"), used: "used", spread: "spread s"))
@@ -79,6 +85,22 @@ fn average_rows(records: [Record]) -> List<List<Text>> {
 }
 
 fn average_row(hz: u16, combined: Average, interval_us: u32) -> List<Text> {
+  claim result.size == 9
+
+  // Apart from `used` and `spread s`, a mean has just the row that `report` would give it.
+  claim if combined is :mean(mean) {
+    result[1] == "{mean.used}"
+      and result[..1] + result[2..7] + result[8..]
+        == row(Band { hz, levels: mean.levels }, interval_us)
+  }
+
+  claim if combined is :unusable(_) {
+    result[0] == "{hz}"
+      and result[1] == "0"
+      and result[8].starts_with("rejected: ")
+      and every figure in result[2..8] { figure == "-" }
+  }
+
   match combined {
     :mean(mean) => {
       cells = row(Band { hz, levels: mean.levels }, interval_us)
