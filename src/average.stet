@@ -1,9 +1,12 @@
 // Combines repeated measurements of a room, band by band.
+part proofs/average
+
 import ./curve { median }
 import ./decay { Analysis, Rejection, Verdict, analyze }
 import ./levels { Level }
-import ./mean { Curve, mean_curve }
+import ./mean { Curve, mean_curve, mean_ignores_order }
 import ./noise { without_padding }
+import ./proofs/order { permutation_filter_map }
 import ./record { Record }
 
 // A band with no usable curve has a reason only if every record gave the same one.
@@ -115,7 +118,7 @@ fn shared_reason(verdicts: [Verdict]) -> Rejection? {
 fn spread_of(verdicts: [Verdict]) -> F64? {
   var times = verdicts.filter_map(verdict => verdict.seconds())
   if times.size < 2 { return none }
-  times.sort()  // A sum of floats depends on their order.
+  times.sort_by(time => time.bits())  // A sum of floats depends on their order.
   middle = times.sum() / F64(times.size)
-  (times.sum(time => (time - middle).powi(2)) / F64(times.size - 1)).sqrt()
+  (times.sum(time => (time - middle) * (time - middle)) / F64(times.size - 1)).sqrt()
 }

@@ -1,6 +1,9 @@
 // Lines up several curves of one band, and takes their mean.
+part proofs/mean
+
 import ./curve { mean_by_energy }
 import ./levels { Level }
+import ./proofs/order { permutation_filter_map }
 
 // `cutoff` is the file's and not the curve's own, so it can be past the last level.
 pub data Curve { levels: [Level?], cutoff: Size }

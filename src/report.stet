@@ -1,6 +1,6 @@
 // Shows the estimates and rejected bands of a record, or of an average of several, as a table.
 import unicode { Align }
-import ./average { Average, average }
+import ./average { Average, average, average_ignores_order }
 import ./decay { Verdict, analyze }
 import ./record { Band, Record }
 
@@ -67,21 +67,45 @@ pub fn report_average(records: [Record]) -> Text {
   unicode.format_table(average_rows(records), alignments)
 }
 
+// The order of the files never changes the table.
+pub proof fn table_ignores_order(records: [Record], shuffled: [Record]) {
+  require is_permutation(records, shuffled)
+  require average(records) returns _, average(shuffled) returns _
+  require average_rows(records) returns _, average_rows(shuffled) returns _
+  claim report_average(records) == report_average(shuffled)
+
+  average_ignores_order(records, shuffled)
+  prove records[0].interval_us == shuffled[0].interval_us
+  prove records[0].bands.map(band => band.hz) == shuffled[0].bands.map(band => band.hz)
+  prove every at, band in records[0].bands { band.hz == shuffled[0].bands[at].hz }
+  prove every at in 1..=records[0].bands.size {
+    average_rows(records)[at] == average_rows(shuffled)[at]
+  } by {
+    prove records[0].bands[at - 1].hz == shuffled[0].bands[at - 1].hz
+  }
+
+  prove average_rows(records) == average_rows(shuffled)
+}
+
 fn average_rows(records: [Record]) -> List<List<Text>> {
   // No band is left out, and each row is its own band's.
-  claim result.size == 1 + records[0].bands.size
+  claim result.size == 1 + records[0].bands.size and result[0] == average_titles()
   claim every at, band in records[0].bands {
     result[1 + at] == average_row(band.hz, average(records)[at], records[0].interval_us)
   }
 
   first = records[0]
   var lines = List<List<Text>>()
-  lines.push(widened(Column.all.map(column => "{column.title}"), used: "used", spread: "spread s"))
+  lines.push(average_titles())
   for at, combined in average(records) {
     lines.push(average_row(first.bands[at].hz, combined, first.interval_us))
   }
 
   lines
+}
+
+fn average_titles() -> List<Text> {
+  widened(Column.all.map(column => "{column.title}"), used: "used", spread: "spread s")
 }
 
 fn average_row(hz: u16, combined: Average, interval_us: u32) -> List<Text> {
