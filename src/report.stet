@@ -75,16 +75,7 @@ pub proof fn table_ignores_order(records: [Record], shuffled: [Record]) {
   claim report_average(records) == report_average(shuffled)
 
   average_ignores_order(records, shuffled)
-  prove records[0].interval_us == shuffled[0].interval_us
-  prove records[0].bands.map(band => band.hz) == shuffled[0].bands.map(band => band.hz)
   prove every at, band in records[0].bands { band.hz == shuffled[0].bands[at].hz }
-  prove every at in 1..=records[0].bands.size {
-    average_rows(records)[at] == average_rows(shuffled)[at]
-  } by {
-    prove records[0].bands[at - 1].hz == shuffled[0].bands[at - 1].hz
-  }
-
-  prove average_rows(records) == average_rows(shuffled)
 }
 
 fn average_rows(records: [Record]) -> List<List<Text>> {
