@@ -1,0 +1,75 @@
+#!/bin/sh
+# Runs worked cases of ragged decays. Each line of ragged_bands.txt is one band of a listing: the
+# file's name, the interval, the frequency and then the levels.
+set -eu
+. "$(dirname "$0")/helpers.sh"
+
+python3 - "$project/test/ragged_bands.txt" <<'END'
+import itertools, sys
+lines = [line.split() for line in open(sys.argv[1])]
+for (name, interval), bands in itertools.groupby(lines, lambda words: words[:2]):
+    rows = "\n".join(map(" ".join, zip(*(band[2:] for band in bands))))
+    with open(name, "w") as listing:
+        listing.write(f"interval_us {interval}\nhz {rows}\n")
+END
+
+expect_table() {
+  expect_exit 0 "$PROGRAM" "$@"
+  diff - out
+}
+
+# These four only dip or waver, and go on falling to their noise.
+expect_table report chamber.txt <<'END'
+chamber.txt
+Hz  lost  cutoff s  noise dB  range dB  T60 s  basis
+50     0     2.130      32.7      52.3      -  rejected: the decay isn't straight
+
+END
+
+expect_table report hall.txt <<'END'
+hall.txt
+Hz  lost  cutoff s  noise dB  range dB  T60 s  basis
+50     0     2.170      35.9      51.4  1.583  T30 over 2.230-2.880 s, r2 0.901, curved: T20 1.108
+
+END
+
+expect_table report lecture.txt <<'END'
+lecture.txt
+Hz  lost  cutoff s  noise dB  range dB  T60 s  basis
+50     0     2.100      35.7      51.4  1.393  T30 over 2.180-2.790 s, r2 0.942, curved: T20 1.025
+
+END
+
+expect_table report unsmoothed.txt <<'END'
+unsmoothed.txt
+ Hz  lost  cutoff s  noise dB  range dB  T60 s  basis
+250     0     2.050      35.3      48.4      -  rejected: the decay isn't straight
+
+END
+
+# So do all of these, so none is left out.
+expect_table average m1.txt m2.txt m3.txt m4.txt m5.txt m6.txt <<'END'
+average of 6 files
+ Hz  used  lost  cutoff s  noise dB  range dB  T60 s  spread s  basis
+ 50     6     0     2.010      36.4      53.0  2.696         -  T30 over 2.180-3.570 s, r2 0.957
+400     6     0     2.000      36.4      53.3  1.994     0.124  T30 over 2.180-3.190 s, r2 0.992
+800     6     0     1.980      36.5      53.5  1.842     0.067  T30 over 2.120-3.040 s, r2 0.994
+
+END
+
+# These really settle at a loud noise, before a quieter ending.
+expect_table average fan.txt <<'END'
+average of 1 file
+ Hz  used  lost  cutoff s  noise dB  range dB  T60 s  spread s  basis
+ 50     0     -         -         -         -      -         -  rejected: less than 35 dB above the noise
+100     0     -         -         -         -      -         -  rejected: less than 35 dB above the noise
+250     0     -         -         -         -      -         -  rejected: less than 35 dB above the noise
+
+END
+
+expect_table report flat.txt <<'END'
+flat.txt
+ Hz  lost  cutoff s  noise dB  range dB  T60 s  basis
+500     0     0.450      62.0      28.0      -  rejected: less than 35 dB above the noise
+
+END
