@@ -128,6 +128,32 @@ test "no quieter ending gives a weak band an estimate" (noise: LoudNoise, from: 
   expect verdict_on(levels) is :rejected(_)
 }
 
+// Adds a wave of 4 dB each way, as two of a room's modes do when they beat.
+fn with_beats(levels: [Level?], period: Int) -> List<Level?> {
+  List.filled_by(levels.size, index => {
+    wave = 40.0 * (360.0 * F64(index) / F64(period)).to_radians().sin()
+    Level.of(try levels[index] + (wave.round().to_int() else panic("a sine is finite")))
+  })
+}
+
+test "no ripple or beat is taken for a decay's noise" {
+  (ripple_db, period) = (each(0.5, 4.0, 8.0, 12.0), each(7, 20, 45))
+  for seed in 0..20 {
+    levels = with_beats(Room { ripple_db, seed: u64(seed) }.levels(), period)
+    last_tenth = curve.mean_by_energy(levels[900..].filter_map(level => level))
+    expect analyze(levels, rooms.interval_us).noise == last_tenth
+  }
+}
+
+test "no ripple or beat lets a quieter ending lend range to a weak band" {
+  (ripple_db, period, ending_db) = (each(0.5, 4.0, 8.0), each(7, 20, 45), each(30.0, 50.0))
+  for seed in 0..20 {
+    room = Room { noise_db: 63.0, ripple_db, seed: u64(seed) }
+    levels = with_beats(with_ending(room, 500, ending_db, ripple_db), period)
+    expect verdict_on(levels) is :rejected(:too_little_range)
+  }
+}
+
 test "of two bursts, the louder is measured" {
   loud = Room {}
   soft = Room { steady_db: 88.0, seconds: 0.5, source_off: 600 }

@@ -1,0 +1,94 @@
+#!/usr/bin/env python3
+"""Counts how often simulated ragged bands are told that they have too little range.
+
+The levels can't always tell a waver from noise, so each kind of band has a limit on its count.
+README.md quotes some of the counts that this prints.
+"""
+import contextlib
+import math
+import os
+import pathlib
+import random
+import runpy
+import subprocess
+import sys
+
+EXAMPLES = pathlib.Path(__file__).resolve().parent.parent / "examples"
+INTERVAL = 0.01
+SOURCE_OFF = 2.0
+THIRD_OCTAVE = 2 ** (1 / 6) - 2 ** (-1 / 6)
+failures = []
+
+
+def check(kind, print_listing, least=0, most=400):
+    """Reports on 400 listings, and checks how many have too little range in each band."""
+    names = [f"{seed}.txt" for seed in range(1, 401)]
+    for seed, name in enumerate(names, 1):
+        with open(name, "w") as listing, contextlib.redirect_stdout(listing):
+            print_listing(seed)
+
+    report = subprocess.check_output([os.environ["PROGRAM"], "report", *names], text=True)
+    counts = {}
+    for row in report.splitlines():
+        hz = row.strip().partition(" ")[0]
+        if hz.isdigit():
+            counts[hz] = counts.get(hz, 0) + row.endswith("less than 35 dB above the noise")
+
+    print(kind, counts)
+    if not least <= min(counts.values()) <= max(counts.values()) <= most:
+        failures.append(kind)
+
+
+def chamber(seed):
+    sys.argv[1:] = [str(seed)]
+    runpy.run_path(str(EXAMPLES / "chamber.py"))
+
+
+def band(hz, seconds=2.4, meter_seconds=0.02, fan_db=None, fan_seconds=0, ending_seconds=2):
+    """Simulates a band as hall.py does, with a source of 90 dB and noise of 35 dB.
+
+    A fan runs on for `fan_seconds` once the decay is down to it, and then fades as the room does.
+    """
+    def print_listing(seed):
+        random.seed(seed)
+        print(f"interval_us {round(INTERVAL * 1e6)}\nhz {hz}")
+        fade = 10 ** (-6 * INTERVAL / seconds)
+        kept = math.exp(-INTERVAL / meter_seconds) if meter_seconds else 0
+        samples = hz * THIRD_OCTAVE * INTERVAL
+        fan_off = SOURCE_OFF + seconds * (90 - fan_db) / 60 + fan_seconds if fan_db else 0
+        room = meter = noise = 10 ** 3.5
+        for index in range(round((SOURCE_OFF + seconds + fan_seconds + ending_seconds) / INTERVAL)):
+            time = index * INTERVAL
+            source = 10 ** 9 if 0.2 < time <= SOURCE_OFF else 0
+            source += 10 ** (fan_db / 10) if time < fan_off else 0
+            room = source + (room - source) * fade
+            heard = (room + noise) * random.gammavariate(samples, 1 / samples)
+            meter = heard + (meter - heard) * kept
+            print(round(100 * math.log10(meter)))
+
+    return print_listing
+
+
+sys.dont_write_bytecode = True
+sys.path.append(str(EXAMPLES))
+
+# These have over 50 dB of range.
+check("the chamber", chamber, most=8)
+check("a slower room", band(50, seconds=5), most=8)
+check("a slower meter", band(50, meter_seconds=0.04), most=8)
+check("no smoothing", band(250, meter_seconds=0), most=8)
+check("a long ending", band(50, ending_seconds=20), most=8)
+check("a faster room", band(50, seconds=1.5), most=20)  # One waver is more of so short a decay.
+
+# These have 28 dB. A fan that soon stops looks like a waver, so fewer of those are caught.
+LEAST_CAUGHT = {
+    50: {0.5: 50, 1: 140, 2: 330, 3: 355},
+    100: {0.5: 40, 1: 250, 2: 385, 3: 395},
+    250: {0.5: 20, 1: 245, 2: 395, 3: 400},
+}
+for hz, counts in LEAST_CAUGHT.items():
+    for fan_seconds, least in counts.items():
+        check(f"a fan for {fan_seconds} s", band(hz, fan_db=62, fan_seconds=fan_seconds), least)
+
+check("a fan and a long ending", band(50, fan_db=62, fan_seconds=2, ending_seconds=20), least=330)
+assert not failures, failures
