@@ -17,6 +17,7 @@ The rules about levels and bands hold for `average` as they do for `report`.
 8. Every level of a mean curve comes from one surviving level of each used curve, all at the same time
    from their files' cutoffs.
 9. The order of the files never changes `average`'s table.
+10. A band's noise is never below that of its last tenth.
 
 ## Other rules
 - What counts as damage, and which levels it loses, is in legacy/FORMAT.md. Nothing is repaired.
@@ -34,6 +35,17 @@ The rules about levels and bands hold for `average` as they do for `report`.
   - It breaks off at a drop from one level to the next of 10 dB more than twice its own pace. That
     allows for the time that a gap between them takes.
   - Neither counts within 5 dB of the steady level.
+- A ragged decay only levels off where it lingers: each decibel within 8 dB of that level takes over 1.8
+  times as long as those of the rest of its fall. Any other pause is a waver.
+  - Its fall runs from the steady level to 3 dB above the noise, and ends once no more than a third of
+    its levels are above that. Lost levels and later sounds don't count toward its time.
+  - Its swing is how far it climbs back in two or more thirds of its fall, apart from clicks and
+    dropouts. It's ragged if that's 3 dB or more.
+  - It pauses at a block that falls by under 1 dB, or under a quarter of its swing. The loudest pause
+    that lingers is the noise, and the fall to that noise is then searched in the same way.
+  - A stop within 3 dB of the last tenth's noise needn't linger, but counts for no more than the median
+    of as many blocks again.
+  - A rise also has to match its swing to be another sound, and a break to be 4 times its median step.
 - A decay's pace is that of its first 20 dB, or of the second half of those if that's slower. Across
   a gap, it's taken to fall evenly.
 - A sound has to peak 10 dB above the noise, and then fade, to have a cutoff. It has faded once three

@@ -63,7 +63,7 @@ fn loudest_sound(points: [Point], noise: Level) -> List<Point>? {
 }
 
 // A click or a dropout would otherwise pull the corner, or pass for a short sound's steady level.
-fn without_outlier(point: Point) -> Point {
+pub fn without_outlier(point: Point) -> Point {
   is_outlier = (point.level - point.smoothed).abs() > outlier_margin
   if is_outlier { Point { ..point, level: point.smoothed } } else { point }
 }

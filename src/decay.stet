@@ -110,7 +110,7 @@ pub fn analyze(recorded: [Level?], interval_us: u32) -> Analysis {
   }
 
   later = points[points.partition_point(point => point.index <= cutoff.index)..]
-  noise = max(background, find_floor(later, cutoff) else background)
+  noise = max(background, find_floor(later, cutoff, background) else background)
   range = Int(cutoff.steady_level) - noise
   if not Method.t20.has_room_in(range) {
     // If the ending is lost, what stood in for the noise may be part of the decay.

@@ -5,7 +5,7 @@ import ./rooms { Room }
 // have 50 levels, and start at 101.
 fn floor_of(levels: [Level?]) -> Level? {
   later = surviving_points(levels).filter(point => point.index > 100)
-  find_floor(later, Cutoff { index: 100, steady_level: 900 })
+  find_floor(later, Cutoff { index: 100, steady_level: 900 }, background: 300)
 }
 
 test "a clean decay levels off at its noise" {
@@ -68,4 +68,15 @@ test "a source that comes back after a dropout isn't a floor" {
 
 test "the end of a short, later sound isn't a break" {
   expect floor_of(Room {}.levels_with(400, 403, 750)) == 300
+}
+
+test "a ragged decay still breaks off, and still ends at another sound" {
+  room = Room { ripple_db: 3.0, seed: u64(each(0..10)) }
+  expect floor_of(room.levels_with(250, 1000, 300)) is some(broken) and 570 <= broken <= 630
+  expect floor_of(room.levels_with(340, 800, 700)) is none
+}
+
+test "a ragged decay's noise is found under 3 dB above the last tenth's" {
+  room = Room { noise_db: 32.0, ripple_db: 3.0, seed: u64(each(0..10)) }
+  expect floor_of(room.levels_with(850, 1000, 300)) is some(noise) and 300 < noise <= 330
 }
