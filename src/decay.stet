@@ -78,6 +78,11 @@ pub fn analyze(recorded: [Level?], interval_us: u32) -> Analysis {
     without_padding(recorded).last() is some(some(_))
   }
 
+  // A band's noise is never below that of its last tenth.
+  claim if result.noise is some(level) {
+    last_tenths_noise(without_padding(recorded)) is some(least) and level >= least
+  }
+
   // A band that lost no level is never rejected for damage.
   claim if result.verdict is :rejected(:noise_damaged | :cutoff_damaged | :stretch_damaged) {
     recorded.has(none)
@@ -134,14 +139,22 @@ pub fn analyze(recorded: [Level?], interval_us: u32) -> Analysis {
   Analysis { noise, cutoff, verdict: :rejected(reason) }
 }
 
+spec fn last_tenths_noise(levels: [Level?]) -> Level? {
+  if levels.size < 10 { none } else { background_noise(surviving_points(levels), levels.size) }
+}
+
 // What a band's levels have to hold for it to get this estimate.
 spec fn is_supported(levels: [Level?], cutoff: Cutoff, estimate: Estimate) -> Bool {
   levels.size >= 30
     and cutoff.index < estimate.first < estimate.last < levels.size
     and has_enough_survivors(levels[estimate.first..=estimate.last])
-    and every index, level in levels {
-      if level is none { (index - cutoff.index).abs() > 5 }
-    }
+    and is_clear_of_gaps(levels, cutoff.index)
+}
+
+spec fn is_clear_of_gaps(levels: [Level?], cutoff_index: Size) -> Bool {
+  every index, level in levels {
+    if level is none { (index - cutoff_index).abs() > 5 }
+  }
 }
 
 spec fn has_enough_survivors(stretch: [Level?]) -> Bool {
@@ -158,6 +171,8 @@ pub fn Analysis.range(self) -> Int? { Int(try @cutoff?.steady_level) - try @nois
 fn Method.has_room_in(self, range: Int) -> Bool { skipped_fall + @fall + noise_margin <= range }
 
 fn is_near_gap(levels: [Level?], index: Size) -> Bool {
+  claim result or is_clear_of_gaps(levels, index)
+
   levels[max(index - cutoff_clearance, 0)..min(index + cutoff_clearance + 1, levels.size)].has(none)
 }
 
