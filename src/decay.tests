@@ -1,3 +1,4 @@
+import random
 import ./rooms { Room }
 
 fn verdict_on(levels: [Level?]) -> Verdict { analyze(levels, rooms.interval_us).verdict }
@@ -387,16 +388,34 @@ test "no gaps give a weak band an estimate" (gaps: List<(Index, u8)>, padded_fro
   }
 }
 
-// The curve is made of straight pieces, each with its length and the level that it ends at.
-test "whatever its shape, a curve with an estimate spans 35 dB" (pieces: List<(u8, Level)>) {
+// Returns a curve of straight pieces, each with its length and the level that it ends at.
+fn joined(pieces: [(u8, Level)]) -> List<Level> {
   var levels = List<Level>(), from = 0
   for (length, to) in pieces {
     for at in 1..=Int(length) { levels.push(Level(from + (to - from) * at / length)) }
     from = to
   }
 
+  levels
+}
+
+test "whatever its shape, a curve with an estimate spans 35 dB" (pieces: List<(u8, Level)>) {
+  levels = joined(pieces)
   if verdict_on(levels.map(level => some(level))) is :estimated(estimate) {
     expect levels.max() is some(high) and levels.min() is some(low) and high - low >= 350
     expect 0.0 < estimate.seconds < F64.infinity()
+  }
+}
+
+test "however ragged, a curve's noise is within its levels" (pieces: List<(u8, Level)>, seed: u64) {
+  var rng = random.new(seed)
+  (ripple, lost_share) = (rng.between(15, 200), each(0.0, 0.02))
+  levels = joined(pieces).map(level => {
+    if rng.chance(lost_share) { none } else { Level.of(level / 2 + rng.between(-ripple, ripple)) }
+  })
+
+  survivors = levels.filter_map(level => level)
+  if analyze(levels, rooms.interval_us).noise is some(noise) {
+    expect survivors.min() is some(low) and survivors.max() is some(high) and low <= noise <= high
   }
 }
