@@ -1,10 +1,12 @@
 # Notes
 
 ## Open questions
-None.
+- Should `--csv` guard a file name that a spreadsheet would run as a formula, such as `=1+1`? It doesn't,
+  since `file` has to be the name as the table's title shows it.
 
 ## Rules that must always hold
-The rules about levels and bands hold for `average` as they do for `report`.
+The rules about levels and bands hold for `average` as they do for `report`, and for the sheet that
+`--csv` prints as they do for the table.
 
 1. Every level from a packed file that's printed or used is the old unpacker's, to the tenth of a
    decibel. If the two readers disagree about anything in a file, I get no results from that file.
@@ -16,8 +18,11 @@ The rules about levels and bands hold for `average` as they do for `report`.
 7. A T30 that's over 10% longer than its band's T20 is never shown unmarked.
 8. Every level of a mean curve comes from one surviving level of each used curve, all at the same time
    from their files' cutoffs.
-9. The order of the files never changes `average`'s table.
+9. The order of the files never changes `average`'s table or sheet.
 10. A band's noise is never below that of its last tenth.
+11. Each time in the sheet is the table's for that band, and a band with no time in the table has none in
+    the sheet.
+12. However a file is named, every line of a sheet has as many fields as its header.
 
 ## Other rules
 - What counts as damage, and which levels it loses, is in legacy/FORMAT.md. Nothing is repaired.
@@ -69,3 +74,5 @@ The rules about levels and bands hold for `average` as they do for `report`.
 - A mean curve covers the moments that all its curves reach without their padding. Each level is their
   mean energy, to the nearest tenth of a decibel, and is lost if any of theirs is.
 - A mean curve is judged as a listing of it would be, so its own ending can count as padding too.
+- In a sheet, a curved band's `note` is its mark, as in `curved: T20 1.537`, because of rule 7. Any other
+  band with a time has no note.
