@@ -1,4 +1,4 @@
-// decay report FILE...
+// decay report [--csv] FILE...
 // decay average FILE...
 // decay unpack FILE
 //
@@ -15,15 +15,20 @@ import ./listing { BadLine, is_listing, list_levels, may_begin_listing, read_lis
 import ./old_unpacker
 import ./record { BadHeader, Record, first_record, may_begin_record }
 import ./report { report, report_average }
+import ./sheet
 
 // Reads packed measurements of how sound fades in a room. report and average also take what unpack
 // prints.
 type Command =
-  | report(files: Files)    // estimate each band's time to fade by 60 dB
-  | average(files: Files)   // do the same for the mean of repeated measurements
-  | unpack(file: cli.File)  // print every level, in tenths of a decibel
+  | report(files: Files, Options)  // estimate each band's time to fade by 60 dB
+  | average(files: Files)          // do the same for the mean of repeated measurements
+  | unpack(file: cli.File)         // print every level, in tenths of a decibel
 
 type Files = List<cli.File> where it.size > 0
+
+data Options {
+  csv: Bool,  // print the times as comma-separated lines, for a spreadsheet
+}
 
 Command is cli.Cli
 
@@ -70,20 +75,25 @@ fn main() -> u8 {
 
   command = cli.read<Command>("decay") catch e { return cli.report(e) }
   match command {
-    :report(files) => report_all(files)
+    :report(files, options) => report_all(files, options)
     :average(files) => average_all(files)
     :unpack(file) => print_file(file, :to_unpack, list_levels).code
   }
 }
 
-fn report_all(files: [cli.File]) -> u8 {
+fn report_all(files: [cli.File], options: Options) -> u8 {
   // No file is left out while there's somewhere to print it.
   claim print_file.calls.size == files.size or print_file returned :output_lost
 
   var worst = Outcome.intact.code
+  var pending_header: Text = sheet.report_header  // This waits for a file that isn't refused.
   for file in files {
     title = printf.replace_control_chars("{file}")
-    outcome = print_file(file, :to_report, record => "{title}\n{report(record)}\n")
+    outcome = print_file(file, :to_report, record => {
+      if not options.csv { return "{title}\n{report(record)}\n" }
+      replace(edit pending_header, "") + sheet.report_lines(title, record)
+    })
+
     worst = max(worst, outcome.code)
     if outcome is :output_lost { break }
   }

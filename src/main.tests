@@ -77,6 +77,10 @@ test "a wrong command line exits with 2" with scenarios {
     for command in ["", "report", "average", "unpack small small", "pack small"] {
       expect run_command(command) is CommandResult { exit_code: 2, stdout: "", .. }
     }
+
+    for command in ["report --csv", "average --csv", "unpack --csv small", "unpack small --csv"] {
+      expect run_command(command) is CommandResult { exit_code: 2, stdout: "", .. }
+    }
   })
 }
 
@@ -90,8 +94,9 @@ test "lost output exits with 3" with scenarios {
 }
 
 test "report reads no more files once its output is lost" with scenarios {
+  command = each("report", "report --csv")
   with_tool(() => {
-    process = start_command("report small small")
+    process = start_command("{command} small small")
     process.close_output()
     expect process.wait_for_exit(1m) == 3
   })
@@ -104,7 +109,7 @@ test "if the unpackers disagree, nothing is printed" with scenarios {
     OldBand { hz: 500, levels: [900, 897, 893] },
     OldBand { hz: 1000, levels: [3, 1, -4] },
   ]
-  command = each("unpack", "report", "average")
+  command = each("unpack", "report", "average", "report --csv")
   OldUnpacker.unpack.answer_next(OldRecord { interval_us: 5000, bands })
   with_tool(() => {
     expect run_command("{command} small") == CommandResult {
@@ -628,4 +633,144 @@ test "a mean can be curved, and padding lends it no range" with scenarios {
     "250     2     0     0.450      30.0      57.0  1.339     1.414  T30 over 0.550-1.200 s, r2 0.982, curved: T20 1.097",
     "500     2     0     0.450      47.0      43.0  1.500     0.000  T20 over 0.600-1.050 s, r2 1.000",
   ]))
+}
+
+// Writes a listing of these bands, with 50 ms between levels.
+fn write_listing(name: Str, bands: [Band]) {
+  write_file(name, list_levels(Record { interval_us: 50_000, bands, skipped_bytes: 0 }))
+}
+
+fn write_longer_listing(name: Str) {
+  write_listing(name, [
+    Fade { hz: 500, steady: 840, cutoff: 15, noise: 240, length: 80 }.band(),
+    Fade { hz: 1000, cutoff: 15, step: 16, length: 80 }.band(),
+  ])
+}
+
+test "a sheet has one header and then each file's bands, wherever --csv comes" with scenarios {
+  arguments = each("--csv b.txt a.txt", "b.txt --csv a.txt", "b.txt a.txt --csv")
+  with_tool(() => {
+    write_listing("a.txt", [Fade { hz: 500 }.band(), Fade { hz: 1000 }.band()])
+    write_longer_listing("b.txt")
+    expect run_command("report {arguments}") == CommandResult {
+      stdout: """
+        file,hz,lost,t60_s,method,note
+        b.txt,500,0,1.500,T30,
+        b.txt,1000,0,1.875,T30,
+        a.txt,500,0,1.500,T30,
+        a.txt,1000,0,1.500,T30,
+
+        """,
+    }
+  })
+}
+
+test "a sheet gives a rejected band its reason and no time" with scenarios {
+  with_tool(() => {
+    fades = [Fade { hz: 125, noise: 600 }, Fade { hz: 250, noise: 600 }, Fade { hz: 500 }]
+    write_listing("a.txt", fades.map(fade => fade.band()))
+    write_listing("cut.txt", [
+      Fade { hz: 250, length: 36 }.band_with(27, 36, none),
+      Fade { hz: 500, noise: 600, length: 36 }.band_with(30, 35, none),
+      Fade { hz: 1000, step: 30, length: 36 }.band_with(35, 36, none),
+    ])
+    expect run_command("report a.txt --csv cut.txt") == CommandResult {
+      exit_code: 1,
+      stdout: """
+        file,hz,lost,t60_s,method,note
+        a.txt,125,0,,,less than 35 dB above the noise
+        a.txt,250,0,,,less than 35 dB above the noise
+        a.txt,500,0,1.500,T30,
+        cut.txt,250,9,,,damage hides the noise
+        cut.txt,500,5,,,less than 35 dB above the noise
+        cut.txt,1000,1,1.000,T30,
+
+        """,
+      stderr: "decay: cut.txt: damaged, with 15 levels lost and 0 bytes skipped\n",
+    }
+  })
+}
+
+test "a sheet marks a curved decay in its note" with scenarios {
+  with_tool(() => {
+    write_listing("room", [
+      Band { hz: 500, levels: two_slopes(15, 400) },
+      Band { hz: 1000, levels: two_slopes(16, 400) },
+      Band { hz: 2000, levels: two_slopes(8, 500) },
+    ])
+    expect run_command("report --csv room") == CommandResult {
+      stdout: """
+        file,hz,lost,t60_s,method,note
+        room,500,0,1.672,T30,curved: T20 1.500
+        room,1000,0,1.616,T30,
+        room,2000,0,1.542,T20,
+
+        """,
+    }
+  })
+}
+
+test "a sheet quotes a name with a comma or a double quote" with scenarios {
+  with_tool(() => {
+    write_listing("hall, left.txt", [Fade { hz: 500 }.band(), Fade { hz: 1000 }.band()])
+    write_longer_listing(`6" foam.txt`)
+    write_file("seat 2.txt", tiny_listing)
+    expect run_command(`report 'hall, left.txt' '6" foam.txt' 'seat 2.txt' --csv`)
+      == CommandResult {
+        stdout: """
+          file,hz,lost,t60_s,method,note
+          "hall, left.txt",500,0,1.500,T30,
+          "hall, left.txt",1000,0,1.500,T30,
+          "6"" foam.txt",500,0,1.500,T30,
+          "6"" foam.txt",1000,0,1.875,T30,
+          seat 2.txt,500,0,,,the record is too short
+          seat 2.txt,1000,0,,,the record is too short
+
+          """,
+      }
+  })
+}
+
+test "a sheet shows a name as the table's title does, on one line" with scenarios {
+  name = each("a\nb", "a\rb", "a\tb", "a\u{2028}b", "\u{FEFF}a", " a ", "=1+1")
+  with_tool(() => {
+    write_file(name, small_file())
+    shown = run_command("report '{name}'").stdout
+    (title, _) = shown.cut('\n')
+    expect run_command("report --csv '{name}'").stdout.lines() == [
+      "file,hz,lost,t60_s,method,note",
+      "{title},500,0,,,the record is too short",
+      "{title},1000,0,,,the record is too short",
+    ]
+  })
+}
+
+test "a sheet's header waits for the first band" with scenarios {
+  with_tool(() => {
+    write_file("take.wav", "RIFF....WAVEfmt ")
+    write_file("loud.txt", "interval_us 5000\nhz 500\n2001\n")
+    write_file("short.txt", "interval_us 5000\nhz 500 1000\n900 850\n897\n894 851\n")
+    write_file("tiny.txt", tiny_listing)
+    expect run_command("report --csv take.wav tiny.txt loud.txt tiny.txt") == CommandResult {
+      exit_code: 2,
+      stdout: """
+        file,hz,lost,t60_s,method,note
+        tiny.txt,500,0,,,the record is too short
+        tiny.txt,1000,0,,,the record is too short
+        tiny.txt,500,0,,,the record is too short
+        tiny.txt,1000,0,,,the record is too short
+
+        """,
+      stderr: """
+        decay: take.wav: not a decay record, or its header is damaged
+        decay: loud.txt: line 3: expected a level from -2000 to 2000, or ?, for each band
+
+        """,
+    }
+
+    expect run_command("report --csv short.txt") == CommandResult {
+      exit_code: 2,
+      stderr: "decay: short.txt: line 4: expected a level from -2000 to 2000, or ?, for each band\n",
+    }
+  })
 }

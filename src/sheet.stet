@@ -1,0 +1,35 @@
+// Shows the times of a record, or of an average of several, as lines that a spreadsheet opens.
+import ./csv_line { csv_line }
+import ./decay { analyze }
+import ./record { Band, Record }
+
+pub const report_header = "file,hz,lost,t60_s,method,note\n"
+
+// What a sheet says of one curve. A field is empty where there's nothing to say.
+data Finding { lost: Text = "", time: Text = "", method: Text = "", note: Text = "" }
+
+// The header is left to the caller, since several files share it.
+pub fn report_lines(name: Str, record: Record) -> Text {
+  report_rows(name, record).map(csv_line).join("")
+}
+
+fn report_rows(name: Str, record: Record) -> List<List<Text>> {
+  record.bands.map(band => {
+    found = finding(band, record.interval_us)
+    [name, "{band.hz}", found.lost, found.time, found.method, found.note]
+  })
+}
+
+fn finding(band: Band, interval_us: u32) -> Finding {
+  analysis = analyze(band.levels, interval_us)
+  lost = "{band.lost_count()}"
+  match analysis.verdict {
+    :estimated(estimate) => Finding {
+      lost,
+      time: estimate.seconds.to_fixed(3),
+      method: estimate.method.label,
+      note: analysis.curved_t20.map(seconds => "curved: T20 {seconds.to_fixed(3)}") else "",
+    }
+    :rejected(reason) => Finding { lost, note: reason.message }
+  }
+}
