@@ -1,5 +1,5 @@
 // decay report [--csv] FILE...
-// decay average FILE...
+// decay average [--csv] FILE...
 // decay unpack FILE
 //
 // Reads room decay records, and checks each packed one against the old C unpacker.
@@ -18,11 +18,11 @@ import ./report { report, report_average }
 import ./sheet
 
 // Reads packed measurements of how sound fades in a room. report and average also take what unpack
-// prints.
+// prints, and with --csv they print the times for a spreadsheet.
 type Command =
-  | report(files: Files, Options)  // estimate each band's time to fade by 60 dB
-  | average(files: Files)          // do the same for the mean of repeated measurements
-  | unpack(file: cli.File)         // print every level, in tenths of a decibel
+  | report(files: Files, Options)   // estimate each band's time to fade by 60 dB
+  | average(files: Files, Options)  // do the same for the mean of repeated measurements
+  | unpack(file: cli.File)          // print every level, in tenths of a decibel
 
 type Files = List<cli.File> where it.size > 0
 
@@ -76,7 +76,7 @@ fn main() -> u8 {
   command = cli.read<Command>("decay") catch e { return cli.report(e) }
   match command {
     :report(files, options) => report_all(files, options)
-    :average(files) => average_all(files)
+    :average(files, options) => average_all(files, options)
     :unpack(file) => print_file(file, :to_unpack, list_levels).code
   }
 }
@@ -101,7 +101,7 @@ fn report_all(files: [cli.File], options: Options) -> u8 {
   worst
 }
 
-fn average_all(files: Files) -> u8 {
+fn average_all(files: Files, options: Options) -> u8 {
   // There's no table if any file is refused, or differs from the first.
   claim before report_average(averaged) {
     averaged.size == files.size
@@ -116,7 +116,7 @@ fn average_all(files: Files) -> u8 {
   var records = List<Record>(), worst = Outcome.intact.code
   for file in files { worst = max(worst, collect_file(file, edit records).code) }
   if records.size < files.size { return worst }
-  print_average(files, records) catch outcome { return max(worst, outcome.code) }
+  print_average(files, records, options) catch outcome { return max(worst, outcome.code) }
   worst
 }
 
@@ -130,11 +130,15 @@ fn collect_file(file: cli.File, edit records: List<Record>) -> Outcome {
   outcome
 }
 
-fn print_average(files: [cli.File], records: [Record]) {
+fn print_average(files: [cli.File], records: [Record], options: Options) {
   for at, record in records {
     if find_mismatch(records[0], record) is some(mismatch) {
       fail complain(:mismatched, "{files[at]}: {mismatch.message}")
     }
+  }
+
+  if options.csv {
+    return print(sheet.average_header + sheet.average_lines(records))
   }
 
   noun = if files.size == 1 { "file" } else { "files" }

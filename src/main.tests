@@ -85,7 +85,7 @@ test "a wrong command line exits with 2" with scenarios {
 }
 
 test "lost output exits with 3" with scenarios {
-  command = each("unpack", "average")
+  command = each("unpack", "average", "average --csv")
   with_tool(() => {
     process = start_command("{command} small")
     process.close_output()
@@ -109,7 +109,7 @@ test "if the unpackers disagree, nothing is printed" with scenarios {
     OldBand { hz: 500, levels: [900, 897, 893] },
     OldBand { hz: 1000, levels: [3, 1, -4] },
   ]
-  command = each("unpack", "report", "average", "report --csv")
+  command = each("unpack", "report", "average", "report --csv", "average --csv")
   OldUnpacker.unpack.answer_next(OldRecord { interval_us: 5000, bands })
   with_tool(() => {
     expect run_command("{command} small") == CommandResult {
@@ -351,7 +351,7 @@ fn two_slopes(later_step: Int, noise: Int, lost: (Int, Int) = (0, 0)) -> List<Le
 // Reports on a listing of these bands, with 50 ms between levels.
 fn expect_rows(bands: [Band], exit_code: u8, rows: [Str]) {
   titles = "  Hz  lost  cutoff s  noise dB  range dB  T60 s  basis"
-  write_file("room.txt", list_levels(Record { interval_us: 50_000, bands, skipped_bytes: 0 }))
+  write_listing("room.txt", bands)
   result = run_command("report room.txt")
   expect result.stdout == "room.txt\n{titles}\n{rows.join("\n")}\n\n"
   expect result.exit_code == exit_code and result.stderr.contains("damaged") == (exit_code == 1)
@@ -546,13 +546,7 @@ fn Fade.ragged_band(self) -> Band {
 
 // Averages listings of these bands, with 50 ms between levels. Only the first may be damaged.
 fn expect_average(files: [List<Band>], exit_code: u8, lines: [Str]) {
-  var command = "average"
-  for at, bands in files {
-    write_file("{at}.txt", list_levels(Record { interval_us: 50_000, bands, skipped_bytes: 0 }))
-    command.add(" {at}.txt")
-  }
-
-  result = run_command(command)
+  result = run_command("average {write_listings(files)}")
   expect result.stdout == "average of {files.size} files\n{lines.join("\n")}\n\n"
   expect result.exit_code == exit_code
   expect result.stderr.contains("0.txt: damaged") == (exit_code == 1)
@@ -590,8 +584,8 @@ test "ragged curves get an estimate together, and each file's bands move as one"
   ]))
 }
 
-test "a band with no usable curve is still reported" with scenarios {
-  files = [
+fn weak_files() -> List<List<Band>> {
+  [
     [Fade { hz: 125, noise: 600 }, Fade { hz: 250, noise: 600 }, Fade { hz: 500 }],
     [
       Fade { hz: 125, noise: 580 },
@@ -600,7 +594,10 @@ test "a band with no usable curve is still reported" with scenarios {
     ],
     [Fade { hz: 125, noise: 560 }, Fade { hz: 250, noise: 600 }, Fade { hz: 500, noise: 500 }],
   ].map(fades => fades.map(fade => fade.band()))
-  with_tool(() => expect_average(files, 0, [
+}
+
+test "a band with no usable curve is still reported" with scenarios {
+  with_tool(() => expect_average(weak_files(), 0, [
     " Hz  used  lost  cutoff s  noise dB  range dB  T60 s  spread s  basis",
     "125     0     -         -         -         -      -         -  rejected: less than 35 dB above the noise",
     "250     0     -         -         -         -      -         -  rejected: no curve is usable",
@@ -608,15 +605,18 @@ test "a band with no usable curve is still reported" with scenarios {
   ]))
 }
 
-test "a mean has the gaps of just the curves that it uses" with scenarios {
-  files: List<List<Band>> = [
+fn files_with_gaps() -> List<List<Band>> {
+  [
     [
       Fade { hz: 500, steady: 960 }.band_with(16, 19, none),
       Fade { hz: 1000, step: 16 }.band_with(8, 11, none),
     ],
     [Fade { hz: 500, cutoff: 11 }.band(), Fade { hz: 1000, cutoff: 11 }.band()],
   ]
-  with_tool(() => expect_average(files, 1, [
+}
+
+test "a mean has the gaps of just the curves that it uses" with scenarios {
+  with_tool(() => expect_average(files_with_gaps(), 1, [
     "  Hz  used  lost  cutoff s  noise dB  range dB  T60 s  spread s  basis",
     " 500     2     3     0.450      30.0      64.0  1.500     0.000  T30 over 0.600-1.300 s, r2 1.000",
     "1000     1     0     0.550      30.0      60.0  1.500         -  T30 over 0.700-1.400 s, r2 1.000",
@@ -772,5 +772,88 @@ test "a sheet's header waits for the first band" with scenarios {
       exit_code: 2,
       stderr: "decay: short.txt: line 4: expected a level from -2000 to 2000, or ?, for each band\n",
     }
+  })
+}
+
+// Returns the names of listings of these bands.
+fn write_listings(files: [List<Band>]) -> Text {
+  names = List.filled_by(files.size, at => "{at}.txt")
+  for at, bands in files { write_listing(names[at], bands) }
+  names.join(" ")
+}
+
+test "an average's sheet has no figures for a band with no usable curve" with scenarios {
+  with_tool(() => {
+    expect run_command("average --csv {write_listings(weak_files())}") == CommandResult {
+      stdout: """
+        hz,used,lost,t60_s,spread_s,method,note
+        125,0,,,,,less than 35 dB above the noise
+        250,0,,,,,no curve is usable
+        500,2,0,1.500,0.000,T20,
+
+        """,
+    }
+  })
+}
+
+test "an average's sheet counts the mean's gaps, and has no spread for one curve" with scenarios {
+  with_tool(() => {
+    expect run_command("average {write_listings(files_with_gaps())} --csv") == CommandResult {
+      exit_code: 1,
+      stdout: """
+        hz,used,lost,t60_s,spread_s,method,note
+        500,2,3,1.500,0.000,T30,
+        1000,1,0,1.500,,T30,
+
+        """,
+      stderr: "decay: 0.txt: damaged, with 6 levels lost and 0 bytes skipped\n",
+    }
+  })
+}
+
+test "an average's sheet marks a curved mean in its note" with scenarios {
+  with_tool(() => {
+    write_listing("fast", [Fade { hz: 250, step: 30 }.band()])
+    write_listing("slow", [Fade { hz: 250, steady: 700, step: 10 }.band()])
+    expect run_command("average fast --csv slow") == CommandResult {
+      stdout: """
+        hz,used,lost,t60_s,spread_s,method,note
+        250,2,0,1.339,1.414,T30,curved: T20 1.097
+
+        """,
+    }
+  })
+}
+
+test "files that differ get no sheet, and no header" with scenarios {
+  bands = [Fade { hz: 500 }.band(), Fade { hz: 1000 }.band()]
+  with_tool(() => {
+    write_listing("a.txt", bands)
+    write_listing("swapped.txt", bands.reversed())
+    expect run_command("average --csv a.txt swapped.txt") == CommandResult {
+      exit_code: 2,
+      stderr: "decay: swapped.txt: its frequencies, or their order, differ from the first file's\n",
+    }
+  })
+}
+
+test "--csv changes no message or exit code, or whether anything is printed" with scenarios {
+  names = ["hall", "cut", "booth", "gone", "empty"]
+  command = "{each("report", "average")} {each(names)} {each(names)}"
+  with_tool(() => {
+    write_file("hall", hall_file())
+    write_file("cut", small_file()[..36])
+    write_file("booth", booth_file())
+    write_file("empty", "")
+    (plain, with_csv) = (run_command(command), run_command("{command} --csv"))
+    expect with_csv.exit_code == plain.exit_code and with_csv.stderr == plain.stderr
+    expect with_csv.stdout.is_empty() == plain.stdout.is_empty()
+  })
+}
+
+test "the help shows --csv, except for unpack" with scenarios {
+  command = each("", "report", "average", "unpack")
+  with_tool(() => {
+    expect run_command("{command} --help").stdout.contains("--csv") == (command != "unpack")
   })
 }

@@ -1,6 +1,6 @@
 // Shows the estimates and rejected bands of a record, or of an average of several, as a table.
 import unicode { Align }
-import ./average { Average, average, average_ignores_order }
+import ./average { Average, average, average_ignores_order, unusable_message }
 import ./decay { Verdict, analyze }
 import ./record { Band, Record }
 
@@ -124,7 +124,7 @@ fn average_row(hz: u16, combined: Average, interval_us: u32) -> List<Text> {
     :unusable(reason) => {
       cells: List<Text> = Column.all.map(column => match column {
         :frequency => "{hz}"
-        :basis => "rejected: {reason?.message else "no curve is usable"}"
+        :basis => "rejected: {unusable_message(reason)}"
         else => unknown
       })
 
