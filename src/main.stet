@@ -55,7 +55,12 @@ claim before report(shown) {
     or (last read_listing returned listed and listed == shown)
 }
 
-claim before report_average(averaged) {
+claim before sheet.report_lines(_, shown) {
+  (last read_record returned checked and checked == shown)
+    or (last read_listing returned listed and listed == shown)
+}
+
+claim before average.average(averaged) {
   every record in averaged { was_read(record) }
 }
 
@@ -67,6 +72,9 @@ spec fn was_read(record: Record) -> Bool {
 claim before read_listing(text) { text.starts_with("interval_us") }
 claim before list_levels(shown) { last read_record returned checked and checked == shown }
 claim never uses record.unpack except [read_record]
+
+// No file's name can break a sheet's line in two.
+claim before sheet.report_lines(name, _) { not name.has('\n') and not name.has('\r') }
 
 fn main() -> u8 {
   // Whatever happens later, no file's outcome is hidden by a lower code.
@@ -102,8 +110,8 @@ fn report_all(files: [cli.File], options: Options) -> u8 {
 }
 
 fn average_all(files: Files, options: Options) -> u8 {
-  // There's no table if any file is refused, or differs from the first.
-  claim before report_average(averaged) {
+  // There's no table or sheet if any file is refused, or differs from the first.
+  claim before average.average(averaged) {
     averaged.size == files.size
       and load.calls.size == files.size
       and load never failed

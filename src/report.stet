@@ -31,7 +31,7 @@ fn rows(record: Record) -> List<List<Text>> {
   lines
 }
 
-fn row(band: Band, interval_us: u32) -> List<Text> {
+pub fn row(band: Band, interval_us: u32) -> List<Text> {
   claim result.size == 7
   claim cell(result, :frequency) == "{band.hz}"
   claim cell(result, :lost) == "{band.levels.count(level => level is none)}"
@@ -99,7 +99,7 @@ fn average_titles() -> List<Text> {
   widened(Column.all.map(column => "{column.title}"), used: "used", spread: "spread s")
 }
 
-fn average_row(hz: u16, combined: Average, interval_us: u32) -> List<Text> {
+pub fn average_row(hz: u16, combined: Average, interval_us: u32) -> List<Text> {
   claim result.size == 9
 
   // Apart from `used` and `spread s`, a mean has just the row that `report` would give it.
