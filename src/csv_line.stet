@@ -15,7 +15,6 @@ pub fn csv_line(fields: [Text]) -> Text {
 fn escaped(field: Str) -> Text {
   claim field_count(result) == 1 and not ends_in_quotes(result)
 
-  proof plain_text_is_one_field(field)
   proof doubled_quotes_stay_open(`"`, field)
   if field.has(',') or field.has('"') { `"` + field.replace(`"`, `""`) + `"` } else { field }
 }

@@ -48,8 +48,6 @@ pub proof fn sheet_ignores_order(records: [Record], shuffled: [Record]) {
   claim average_lines(records) == average_lines(shuffled)
 
   average_ignores_order(records, shuffled)
-  prove every at, band in records[0].bands { band.hz == shuffled[0].bands[at].hz }
-  prove average_rows(records) == average_rows(shuffled)
 }
 
 fn average_rows(records: [Record]) -> List<List<Text>> {

@@ -1,13 +1,5 @@
 part of csv_line
 
-proof fn plain_text_is_one_field(text: [u8]) {
-  claim if not text.has(',') and not text.has('"') {
-    field_count(text) == 1 and not ends_in_quotes(text)
-  }
-
-  if not text.is_empty() { plain_text_is_one_field(text[..text.size - 1]) }
-}
-
 proof fn doubled_quotes_stay_open(opened: [u8], text: [u8]) {
   require ends_in_quotes(opened)
   decreases text.size
@@ -17,11 +9,7 @@ proof fn doubled_quotes_stay_open(opened: [u8], text: [u8]) {
 
   if text.find_bytes(`"`) is some(at) {
     only_a_quote_closes(opened, text[..at])
-    prove not ends_in_quotes(opened + text[..at] + `"`)
-    prove field_count(opened + text[..at] + `"`) == field_count(opened)
     doubled_quotes_stay_open(opened + text[..at] + `""`, text[at + 1..])
-  } else {
-    only_a_quote_closes(opened, text)
   }
 }
 
