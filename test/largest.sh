@@ -27,3 +27,9 @@ cmp expected out
 
 expect_exit 0 "$PROGRAM" average large.rdr large.txt
 [ "$(grep -c ' 2  *0  *1.000  *30.0  *60.0  1.200  *0.000  T30' out)" = 255 ]
+
+expect_exit 0 "$PROGRAM" report --csv large.rdr
+[ "$(grep -c '^large.rdr,[0-9]*,0,1.200,T30,$' out)" = 255 ]
+
+expect_exit 0 "$PROGRAM" average --csv large.rdr large.txt
+[ "$(grep -c '^[0-9]*,2,0,1.200,0.000,T30,$' out)" = 255 ]
