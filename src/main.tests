@@ -635,9 +635,8 @@ test "a mean can be curved, and padding lends it no range" with scenarios {
   ]))
 }
 
-// Writes a listing of these bands, with 50 ms between levels.
-fn write_listing(name: Str, bands: [Band]) {
-  write_file(name, list_levels(Record { interval_us: 50_000, bands, skipped_bytes: 0 }))
+fn write_listing(name: Str, bands: [Band], interval_us: u32 = 50_000) {
+  write_file(name, list_levels(Record { interval_us, bands, skipped_bytes: 0 }))
 }
 
 fn write_longer_listing(name: Str) {
@@ -855,5 +854,50 @@ test "the help shows --csv, except for unpack" with scenarios {
   command = each("", "report", "average", "unpack")
   with_tool(() => {
     expect run_command("{command} --help").stdout.contains("--csv") == (command != "unpack")
+  })
+}
+
+// At 10 ms a level, this source runs for 2 s, and peaks near its start.
+fn long_source(hz: u16, step: Int, length: Size = 450) -> Band {
+  Fade { hz, cutoff: 200, step, length }.band_with(20, 23, 902)
+}
+
+fn overwritten(take band: Band, from: Size, levels: [Int]) -> Band {
+  for at, level in levels { band.levels[from + at] = Level(level) }
+  band
+}
+
+test "a dropout isn't measured in place of the room" with scenarios {
+  bands = [
+    overwritten(long_source(500, 4), 100, List.filled_by(20, at => 878 - 22 * at)),
+    overwritten(long_source(1000, 5), 115, [300, 300, 300]),
+  ]
+  with_tool(() => {
+    write_listing("mute.txt", bands, interval_us: 10_000)
+    expect run_command("report --csv mute.txt") == CommandResult {
+      stdout: """
+        file,hz,lost,t60_s,method,note
+        mute.txt,500,0,1.500,T30,
+        mute.txt,1000,0,1.200,T30,
+
+        """,
+    }
+  })
+}
+
+test "a dropout in one file of twelve doesn't move their average" with scenarios {
+  whole = [long_source(500, 4), long_source(1000, 5)]
+  broken = whole.map(band => overwritten(band, 160, [300, 300, 300]))
+  with_tool(() => {
+    write_listing("a.txt", whole, interval_us: 10_000)
+    write_listing("b.txt", broken, interval_us: 10_000)
+    expect run_command("average --csv b.txt{" a.txt".repeat(11)}") == CommandResult {
+      stdout: """
+        hz,used,lost,t60_s,spread_s,method,note
+        500,12,0,1.500,0.000,T30,
+        1000,12,0,1.200,0.000,T30,
+
+        """,
+    }
   })
 }
