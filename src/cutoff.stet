@@ -22,6 +22,22 @@ pub fn find_cutoff(points: [Point], noise: Level) -> Cutoff? {
   Cutoff { index: sound[corner].index, steady_level }
 }
 
+// For half a second after the sound first fades from this cutoff, it isn't back within 5 dB.
+pub spec fn stays_away(points: [Point], cutoff: Cutoff, noise: Level, interval_us: u32) -> Bool {
+  faded = points.find_where(point => has_faded(point, cutoff, noise)) else return true
+  every at in faded..points.size {
+    if (points[at].index - points[faded].index) * interval_us < 500_000 {
+      points[at].smoothed < cutoff.steady_level - 50
+    }
+  }
+}
+
+spec fn has_faded(point: Point, cutoff: Cutoff, noise: Level) -> Bool {
+  steady = Int(cutoff.steady_level)
+  point.index > cutoff.index
+    and (point.smoothed < steady - 250 or point.smoothed < (steady + noise).floor_div(2))
+}
+
 // Returns how many intervals a fall of this size takes, at the pace of the decay's first 20 dB, or
 // none if it never gets that far. Near the source a decay starts with a sudden drop, so if the last
 // 10 dB of those were slower, this goes by them.

@@ -1,7 +1,7 @@
 // Chooses the usable stretch of a band's curve, and estimates from it the time to fade by 60 dB.
 // Levels are in tenths of a decibel.
 import ./curve { Line, Point, crossing, falls_faster, fit_line, surviving_count, surviving_points }
-import ./cutoff { Cutoff, find_cutoff }
+import ./cutoff { Cutoff, find_cutoff, stays_away }
 import ./floor { find_floor }
 import ./levels { Level }
 import ./noise { background_noise, without_padding }
@@ -98,6 +98,13 @@ pub fn analyze(recorded: [Level?], interval_us: u32) -> Analysis {
   // An estimate's stretch lies after a cutoff that's clear of damage, and enough of it survived.
   claim if result.verdict is :estimated(estimate) {
     result.cutoff is some(cutoff) and is_supported(without_padding(recorded), cutoff, estimate)
+  }
+
+  // No time comes from a fall that the source comes back from within half a second.
+  claim if result.verdict is :estimated(_) {
+    result.cutoff is some(cutoff)
+      and last_tenths_noise(without_padding(recorded)) is some(noise)
+      and stays_away(surviving_points(without_padding(recorded)), cutoff, noise, interval_us)
   }
 
   levels = without_padding(recorded)

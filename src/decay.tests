@@ -262,6 +262,31 @@ test "a dropout before the stretch doesn't cost a band its range" {
   expect estimate_of(impulse.levels_with(10, 12, 0)).percent_off(impulse) < 2.0
 }
 
+type MuteLength = Int where 3 <= it <= 99
+type MuteEnd = Int where 110 <= it <= 395
+type MuteStep = Int where 5 <= it <= 600
+
+// The level falls by `step` at each index in from..to, as far as the room's noise.
+fn muted(take levels: List<Level?>, from: Int, to: Int, step: Int) -> List<Level?> {
+  for index in from..to {
+    levels[index] = Level.of(max(900 - step * (index - from + 1), 300))
+  }
+
+  levels
+}
+
+// The peak may come before the dropout or after it. A sound fades once three levels are 25 dB down.
+test "no dropout under half a second changes a band's results" (
+  length: MuteLength,
+  end: MuteEnd,
+  least_step: MuteStep,
+) {
+  peak_at = each(2, 396)
+  whole = Room { seconds: each(0.3, 1.5), source_off: 400 }.levels_with(peak_at, peak_at + 3, 902)
+  levels = muted(whole, end - length, end, max(least_step, Int(251).ceil_div(length - 2)))
+  expect analyze(levels, rooms.interval_us) == analyze(whole, rooms.interval_us)
+}
+
 test "a decay has no stretch unless it gets to the bottom of it" {
   cutoff = Cutoff { index: 100, steady_level: 900 }
   points = surviving_points(Room {}.levels())
