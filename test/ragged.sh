@@ -73,3 +73,19 @@ flat.txt
 500     0     0.450      62.0      28.0      -  rejected: less than 35 dB above the noise
 
 END
+
+# simulate BAND SEED prints one third-octave band, given as in chamber.py. Its source stops at 2.0 s.
+simulate() {
+  PYTHONPATH="$project/examples" python3 -Bc "import hall; hall.print_measurement([$1], 1 / 3)" "$2"
+}
+
+# A trough while the source is on isn't its decay, and a crest isn't its steady level.
+simulate '(50, 2.6, 88, 60)' 2658 > weak.txt
+expect_table report --csv weak.txt <<'END'
+file,hz,lost,t60_s,method,note
+weak.txt,50,0,,,less than 35 dB above the noise
+END
+
+for n in $(seq 13 24); do simulate '(100, 0.8, 90, 30)' "$n" > "low$n.txt"; done
+expect_exit 0 "$PROGRAM" average --csv low*.txt
+awk -F, 'END { if (!(0.64 <= $4 && $4 <= 0.96)) { print "a 0.8 s room got " $0; exit 1 } }' out
