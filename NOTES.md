@@ -1,8 +1,7 @@
 # Notes
 
 ## Open questions
-- Should `--csv` guard a file name that a spreadsheet would run as a formula, such as `=1+1`? It doesn't,
-  since `file` has to be the name as the table's title shows it.
+None.
 
 ## Rules that must always hold
 The rules about levels and bands hold for `average` as they do for `report`, and for the sheet that
@@ -23,6 +22,8 @@ The rules about levels and bands hold for `average` as they do for `report`, and
 11. Each time in the sheet is the table's for that band, and a band with no time in the table has none in
     the sheet.
 12. However a file is named, every line of a sheet has as many fields as its header.
+13. No time is fitted to a fall that the source comes back from within half a second.
+14. A band that lost no level is never rejected for damage.
 
 ## Other rules
 - What counts as damage, and which levels it loses, is in legacy/FORMAT.md. Nothing is repaired.
@@ -55,6 +56,11 @@ The rules about levels and bands hold for `average` as they do for `report`, and
   a gap, it's taken to fall evenly.
 - A sound has to peak 10 dB above the noise, and then fade, to have a cutoff. It has faded once three
   levels in five are over 25 dB down, or over halfway to the noise. Of several, the loudest is measured.
+- If three levels in five are no more than 5 dB below a sound's steady level again, less than half a second
+  after it faded, it has come back, and its cutoff is that of its later fall. A longer break separates two sounds.
+  - If it's back at the end of a gap, it's taken to have come back at the gap's start.
+  - Its steady level comes from all its parts, without the breaks.
+  - A sound whose steady level is under 10 dB above the noise isn't followed any further.
 - Clicks and dropouts of one or two levels don't count toward the cutoff or the steady level. Those
   are levels over 3 dB from the median of the five around them.
 - A band is rejected if a level within 5 of its cutoff is lost.
@@ -62,7 +68,7 @@ The rules about levels and bands hold for `average` as they do for `report`, and
   to fall 5 dB, and for at least 3 levels. No sound after that moves the stretch.
 - A stretch with over a third of its levels lost isn't used. T30 then falls back to T20.
 - A band is rejected if its line has r² below 0.9. That doesn't fall back to T20.
-- A band that lost no level is never rejected for damage. If it has no stretch, it isn't straight.
+- If a band that lost no level has no stretch, it isn't straight.
 - Bytes that belong to no run count as damage, even if no level was lost. So does a second record.
 - A listing's first bad line is the one that `rdrpack` would name. If it ends too soon, that's the line
   that's missing.

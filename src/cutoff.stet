@@ -1,12 +1,10 @@
 // Finds the moment when the source was switched off. Levels are in tenths of a decibel.
 import ./curve { Point, mean_level, median }
+import ./fades { Track }
 import ./levels { Level }
 
 // A sound that's closer than this to the noise can't be told from it.
 const least_signal = 100
-
-// The search follows the decay this far, so that a bend lower down can't move the cutoff.
-const search_depth = 250
 
 // A level that's further than this from its smoothed one is a click or a dropout.
 const outlier_margin = 30
@@ -14,12 +12,15 @@ const outlier_margin = 30
 // `steady_level` is the level while the source was on.
 pub data Cutoff { index: Size, steady_level: Level }
 
-// Returns the end of the loudest sound, or none if no sound stands out and then fades.
-pub fn find_cutoff(points: [Point], noise: Level) -> Cutoff? {
-  sound = try loudest_sound(points, noise)
-  corner = find_corner(sound)
-  steady_level = median(sound[..=corner].map(point => point.level))
-  Cutoff { index: sound[corner].index, steady_level }
+pub type Sound {
+  pub readonly cutoff: Cutoff,
+  corner: Size,  // The position of its cutoff.
+  faded: Size,   // The position where it fades after that.
+}
+
+// Returns the loudest sound, or none if no sound stands out and then fades.
+pub fn find_source(track: Track) -> Sound? {
+  sound_at(track, try track.points.find_max_by(point => point.smoothed))
 }
 
 // For half a second after the sound first fades from this cutoff, it isn't back within 5 dB.
@@ -59,23 +60,64 @@ fn Cutoff.first_down_by(self, decay: [Point], fall: Int) -> Int? {
   above.index + (intervals * (above.smoothed - target)).ceil_div(above.smoothed - below.smoothed)
 }
 
-// Returns the points from when that sound has built up until it's well into its decay.
-fn loudest_sound(points: [Point], noise: Level) -> List<Point>? {
-  peak_at = try points.find_max_by(point => point.smoothed)
-  peak = Int(points[peak_at].smoothed)
-  if peak - noise < least_signal { return none }
+// Returns the sound that has this peak. Its steady level says where it ends, and where it ends says
+// what that level is, so it's measured again until they agree.
+fn sound_at(track: Track, peak_at: Size) -> Sound? {
+  level = Int(track.points[peak_at].smoothed)
+  if level - track.noise < least_signal { return none }
 
-  quiet = max(peak - search_depth, (peak + noise).floor_div(2))
-  last = peak_at + try points[peak_at..].find_where(point => point.smoothed < quiet)
-  quiet_before = points[..peak_at].find_last_where(point => point.smoothed < quiet)
-  onset = if quiet_before is some(at) { at + 1 } else { 0 }
+  var resumed: Size = 0
+  loop {
+    sound = try measure(track, max(peak_at, resumed), resumed, level)
+    steady = Int(sound.cutoff.steady_level)
 
-  // The peak may be a bump on the steady level, so the build-up ends at the usual level before it.
-  rise = points[onset..=peak_at]
+    // The noise itself would pass for the return of a sound as faint as this.
+    if steady - track.noise < least_signal { return sound }
+
+    resumed = sound.last_return(track, level) else return sound
+  }
+}
+
+// Returns where the sound comes back from the last of the short breaks that follow its cutoff. It
+// was measured as a sound at `level`, and so may have been taken to fade sooner than it does.
+fn Sound.last_return(self, track: Track, level: Int) -> Size? {
+  steady = Int(@cutoff.steady_level)
+  quiet = track.quiet_level(max(level, steady))
+  var last = try track.next_return(@corner + 1, steady, quiet)
+  while track.next_return(last, steady, quiet) is some(back) { last = back }
+  last
+}
+
+// Measures the sound at about `level` that's heard at `at`, as far as its next fade. The corner is
+// fitted to its last part, which starts no sooner than `resumed`.
+fn measure(track: Track, at: Size, resumed: Size, level: Int) -> Sound? {
+  points = track.points
+  quiet = track.quiet_level(level)
+  var onset = max(track.last_rise(at, quiet), resumed)
+  faded = try track.first_below(at, quiet)
+  built_up = onset + build_up(points[onset..=faded])
+
+  // The fit ends at the fade, so that a bend lower down can't move the cutoff.
+  corner = built_up + find_corner(points[built_up..=faded].map(without_outlier))
+
+  // The steady level comes from every part, since one part of a ragged sound may be just a crest.
+  var heard = copy points[built_up..=corner]
+  while track.left_off(onset, level) is some(last) {
+    onset = track.last_rise(last, quiet)
+    heard.extend(points[onset..=last])
+  }
+
+  levels = heard.map(point => without_outlier(point).level)
+  cutoff = Cutoff { index: points[corner].index, steady_level: median(levels) }
+  Sound { cutoff, corner, faded }
+}
+
+// The peak may be a bump on the steady level, so the build-up ends at the usual level before it.
+fn build_up(points: [Point]) -> Size {
+  peak_at = points.find_max_by(point => point.smoothed) else panic("a sound has a level")
+  rise = points[..=peak_at]
   usual = median(rise.map(point => point.smoothed))
-  build_up =
-    rise.find_where(point => point.smoothed >= usual) else panic("the median is one of them")
-  points[onset + build_up..=last].map(without_outlier)
+  rise.find_where(point => point.smoothed >= usual) else panic("the median is one of them")
 }
 
 // A click or a dropout would otherwise pull the corner, or pass for a short sound's steady level.

@@ -1,7 +1,10 @@
 import ./curve { surviving_points }
 import ./rooms { Room }
 
-fn cutoff_of(levels: [Level?]) -> Cutoff? { find_cutoff(surviving_points(levels), 300) }
+fn cutoff_of(levels: [Level?]) -> Cutoff? {
+  points = surviving_points(levels)
+  find_source(Track { points, noise: 300, interval_us: rooms.interval_us })?.cutoff
+}
 
 test "a clean cutoff is found exactly, however long the source was on" {
   source_on = each(0, 250)
@@ -30,9 +33,54 @@ test "a bend more than 25 dB down doesn't move the cutoff" {
 
 test "a sound ends once it's over 25 dB down, or over halfway to the noise" {
   (steady_db, quiet) = each((90.0, Level(650)), (60.0, 450))
-  room = Room { steady_db, source_off: 500 }
-  expect cutoff_of(room.levels_with(50, 53, quiet)) is some(cutoff) and cutoff.index >= 500
-  expect cutoff_of(room.levels_with(50, 53, Level.of(quiet - 1)))?.index == 49
+  room = Room { steady_db, source_off: 1500, length: 2000 }
+  expect cutoff_of(room.levels_with(60, 160, quiet)) is some(cutoff) and cutoff.index >= 1500
+  expect cutoff_of(room.levels_with(60, 160, Level.of(quiet - 1)))?.index == 59
+}
+
+// Half a second is 100 levels.
+test "a break of half a second separates two sounds, and a shorter one doesn't" {
+  room = Room { source_off: 400 }
+  expect cutoff_of(room.levels_with(200, 299, 300)) == Cutoff { index: 400, steady_level: 900 }
+  expect cutoff_of(room.levels_with(200, 300, 300)) == Cutoff { index: 199, steady_level: 900 }
+}
+
+// The first sound is over 25 dB down at 226.
+test "a break counts from where the sound has faded" {
+  (source_on, index) = each((325, 500), (326, 100))
+  second = Room { steady_db: 88.0, source_on, source_off: 500 }
+  expect cutoff_of(Room {}.levels_over(second))?.index == index
+}
+
+test "a sound has to come back to within 5 dB" {
+  (steady_db, index) = each((85.0, 300), (84.9, 199))
+  later = Room { steady_db, source_on: 220, source_off: 300 }
+  expect cutoff_of(List.filled(200, Level.of(900)) + later.levels()[200..])?.index == index
+}
+
+test "a click isn't a return" {
+  expect cutoff_of(Room {}.levels_with(300, 302, 900))?.index == 100
+  expect cutoff_of(Room {}.levels_with(300, 303, 900))?.index == 302
+}
+
+test "a sound comes back from any number of breaks" {
+  var levels = Room { source_off: 600 }.levels()
+  for index in 60..590 {
+    if index % 60 < 50 { levels[index] = 300 }
+  }
+
+  expect cutoff_of(levels) == Cutoff { index: 600, steady_level: 900 }
+}
+
+test "a gap counts toward a break, unless the sound may have come back in it" {
+  (gap_end, index) = each((340, 199), (350, 500))
+  var levels = Room { source_off: 500 }.levels_with(200, 350, 300)
+  for at in 220..gap_end { levels[at] = none }
+  expect cutoff_of(levels)?.index == index
+}
+
+test "a sound that comes back and never stops has no cutoff" {
+  expect cutoff_of(Room { source_off: 1000 }.levels_with(900, 990, 300)) is none
 }
 
 test "a click in the noise isn't taken for the source" {

@@ -1,7 +1,8 @@
 // Chooses the usable stretch of a band's curve, and estimates from it the time to fade by 60 dB.
 // Levels are in tenths of a decibel.
 import ./curve { Line, Point, crossing, falls_faster, fit_line, surviving_count, surviving_points }
-import ./cutoff { Cutoff, find_cutoff, stays_away }
+import ./cutoff { Cutoff, find_source, stays_away }
+import ./fades { Track }
 import ./floor { find_floor }
 import ./levels { Level }
 import ./noise { background_noise, without_padding }
@@ -112,11 +113,12 @@ pub fn analyze(recorded: [Level?], interval_us: u32) -> Analysis {
   points = surviving_points(levels)
   background = background_noise(points, levels.size)
     else return Analysis { verdict: :rejected(:noise_damaged) }
-  cutoff = find_cutoff(points, background) else {
+  source = find_source(Track { points, noise: background, interval_us }) else {
     reason: Rejection = if levels.has(none) { :cutoff_damaged } else { :no_decay }
     return Analysis { noise: background, verdict: :rejected(reason) }
   }
 
+  cutoff = source.cutoff
   if is_near_gap(levels, cutoff.index) {
     return Analysis { noise: background, verdict: :rejected(:cutoff_damaged) }
   }
