@@ -61,6 +61,9 @@ The rules about levels and bands hold for `average` as they do for `report`, and
   - If it's back at the end of a gap, it's taken to have come back at the gap's start.
   - Its steady level comes from all its parts, without the breaks.
   - A sound whose steady level is under 10 dB above the noise isn't followed any further.
+- A fade is measured from a sound's peak, or from its steady level if the peak is over 3 dB above that.
+  - In that case the cutoff's fit goes on past the fade, by 12 times the median distance of the sound's levels
+    from its steady level. It stops at the noise, or after 0.3 s.
 - Clicks and dropouts of one or two levels don't count toward the cutoff or the steady level. Those
   are levels over 3 dB from the median of the five around them.
 - A band is rejected if a level within 5 of its cutoff is lost.

@@ -6,6 +6,15 @@ import ./levels { Level }
 // A sound that's closer than this to the noise can't be told from it.
 const least_signal = 100
 
+// A peak that's further than this above the steady level doesn't say how loud the sound is.
+const peak_margin = 30
+
+// A ragged sound's troughs may be up to this many times as deep as its scatter.
+const trough_scatters = 12
+
+// A ragged decay is followed for no longer than this after it fades, since it may level off.
+const most_overrun_us = 300_000
+
 // A level that's further than this from its smoothed one is a click or a dropout.
 const outlier_margin = 30
 
@@ -16,6 +25,7 @@ pub type Sound {
   pub readonly cutoff: Cutoff,
   corner: Size,  // The position of its cutoff.
   faded: Size,   // The position where it fades after that.
+  scatter: Int,  // The median distance of its levels from the steady level.
 }
 
 // Returns the loudest sound, or none if no sound stands out and then fades.
@@ -63,16 +73,22 @@ fn Cutoff.first_down_by(self, decay: [Point], fall: Int) -> Int? {
 // Returns the sound that has this peak. Its steady level says where it ends, and where it ends says
 // what that level is, so it's measured again until they agree.
 fn sound_at(track: Track, peak_at: Size) -> Sound? {
-  level = Int(track.points[peak_at].smoothed)
+  var level = Int(track.points[peak_at].smoothed)
   if level - track.noise < least_signal { return none }
 
-  var resumed: Size = 0
+  var resumed: Size = 0, trough = 0
   loop {
-    sound = try measure(track, max(peak_at, resumed), resumed, level)
+    sound = try measure(track, max(peak_at, resumed), resumed, level, trough)
     steady = Int(sound.cutoff.steady_level)
 
     // The noise itself would pass for the return of a sound as faint as this.
     if steady - track.noise < least_signal { return sound }
+
+    if level - steady > peak_margin {
+      level = steady
+      trough = trough_scatters * sound.scatter
+      continue
+    }
 
     resumed = sound.last_return(track, level) else return sound
   }
@@ -90,15 +106,15 @@ fn Sound.last_return(self, track: Track, level: Int) -> Size? {
 
 // Measures the sound at about `level` that's heard at `at`, as far as its next fade. The corner is
 // fitted to its last part, which starts no sooner than `resumed`.
-fn measure(track: Track, at: Size, resumed: Size, level: Int) -> Sound? {
+fn measure(track: Track, at: Size, resumed: Size, level: Int, trough: Int) -> Sound? {
   points = track.points
   quiet = track.quiet_level(level)
   var onset = max(track.last_rise(at, quiet), resumed)
   faded = try track.first_below(at, quiet)
   built_up = onset + build_up(points[onset..=faded])
 
-  // The fit ends at the fade, so that a bend lower down can't move the cutoff.
-  corner = built_up + find_corner(points[built_up..=faded].map(without_outlier))
+  fitted = points[built_up..=end_of_fit(track, faded, quiet - trough)].map(without_outlier)
+  corner = built_up + find_corner(fitted, before: faded - built_up)
 
   // The steady level comes from every part, since one part of a ragged sound may be just a crest.
   var heard = copy points[built_up..=corner]
@@ -109,7 +125,8 @@ fn measure(track: Track, at: Size, resumed: Size, level: Int) -> Sound? {
 
   levels = heard.map(point => without_outlier(point).level)
   cutoff = Cutoff { index: points[corner].index, steady_level: median(levels) }
-  Sound { cutoff, corner, faded }
+  scatter = median(levels.map(other => Int(other - cutoff.steady_level).abs()))
+  Sound { cutoff, corner, faded, scatter }
 }
 
 // The peak may be a bump on the steady level, so the build-up ends at the usual level before it.
@@ -120,6 +137,19 @@ fn build_up(points: [Point]) -> Size {
   rise.find_where(point => point.smoothed >= usual) else panic("the median is one of them")
 }
 
+// A smooth decay's fit ends where it fades, so that a bend lower down can't move the cutoff. A
+// ragged one fades in a trough, with too little of its fall behind it, so it's followed to `deep`.
+fn end_of_fit(track: Track, faded: Size, deep: Int) -> Size {
+  var last = faded
+  while track.points[last].smoothed >= max(deep, Int(track.noise))
+      and last + 1 < track.points.size
+      and track.us_between(faded, last + 1) <= most_overrun_us {
+    last += 1
+  }
+
+  last
+}
+
 // A click or a dropout would otherwise pull the corner, or pass for a short sound's steady level.
 pub fn without_outlier(point: Point) -> Point {
   is_outlier = (point.level - point.smoothed).abs() > outlier_margin
@@ -127,11 +157,11 @@ pub fn without_outlier(point: Point) -> Point {
 }
 
 // Fits a level line that turns into a falling one, by least squares, and returns the position of
-// the corner that fits best.
+// the corner that fits best, of those less than `before`.
 //
 // In the sums, x is a point's time since the corner, or 0 before it, and y is its level above the
 // mean. Moving the corner back adds the same amount to every later x, so one pass tries them all.
-fn find_corner(points: [Point]) -> Size {
+fn find_corner(points: [Point], before: Int) -> Size {
   require not points.is_empty()
 
   mean = mean_level(points)
@@ -147,7 +177,7 @@ fn find_corner(points: [Point]) -> Size {
     sum_xy += shift * later_y
 
     score = -sum_xy / (sum_xx - sum_x * sum_x / F64(points.size)).sqrt()
-    if score > best_score {
+    if corner < before and score > best_score {
       best = corner
       best_score = score
     }

@@ -106,6 +106,30 @@ test "a bump or a dropout doesn't change the steady level" {
   expect cutoff_of(Room {}.levels_with(50, 52, 300))?.steady_level == 900
 }
 
+test "a sound fades from its steady level if its peak is over 3 dB above that" {
+  (peak, faded) = each((Level(930), 211), (931, 226))
+  points = surviving_points(Room {}.levels_with(10, 13, peak))
+  expect find_source(Track { points, noise: 300, interval_us: rooms.interval_us })?.faded == faded
+}
+
+test "a bang while the source is on isn't its cutoff" {
+  from = each(100, 200, 300)
+  levels = Room { source_off: 400 }.levels_with(from, from + 3, 1100)
+  expect cutoff_of(levels) is some(cutoff)
+    and 398 <= cutoff.index <= 400
+    and cutoff.steady_level == 900
+}
+
+test "a ragged decay is fitted past its fade, but not into the noise or for over 0.3 s" {
+  points = surviving_points(Room {}.levels())
+  track = Track { points, noise: 300, interval_us: rooms.interval_us }
+  expect end_of_fit(track, 226, deep: 650) == 226
+  expect end_of_fit(track, 226, deep: 600) == 251
+  expect end_of_fit(track, 226, deep: 400) == 286
+  expect end_of_fit(Track { ..track, noise: 600 }, 226, deep: 400) == 251
+  expect end_of_fit(Track { ..track, points: points[..230] }, 226, deep: 400) == 229
+}
+
 test "a dropout doesn't move the cutoff" {
   expect cutoff_of(Room {}.levels_with(95, 97, 0)) == Cutoff { index: 100, steady_level: 900 }
 }

@@ -37,6 +37,10 @@ pub fn Track.last_loud(self, before: Size, level: Int) -> Size? {
   @points[..before].find_last_where(point => point.smoothed >= level - return_margin)
 }
 
+pub fn Track.us_between(self, from: Size, to: Size) -> Int {
+  (@points[to].index - @points[from].index) * @interval_us
+}
+
 // What's heard at the end of a gap may have begun at its start, so this returns that index.
 pub fn Track.earliest_index(self, at: Size) -> Size {
   if at == 0 { 0 } else { @points[at - 1].index + 1 }

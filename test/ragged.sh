@@ -22,28 +22,28 @@ expect_table() {
 expect_table report chamber.txt <<'END'
 chamber.txt
 Hz  lost  cutoff s  noise dB  range dB  T60 s  basis
-50     0     2.130      32.7      52.3      -  rejected: the decay isn't straight
+50     0     1.910      32.7      52.2      -  rejected: the decay isn't straight
 
 END
 
 expect_table report hall.txt <<'END'
 hall.txt
 Hz  lost  cutoff s  noise dB  range dB  T60 s  basis
-50     0     2.170      35.9      51.4  1.583  T30 over 2.230-2.880 s, r2 0.901, curved: T20 1.108
+50     0     2.070      35.9      51.5  1.583  T30 over 2.230-2.880 s, r2 0.901, curved: T20 1.076
 
 END
 
 expect_table report lecture.txt <<'END'
 lecture.txt
 Hz  lost  cutoff s  noise dB  range dB  T60 s  basis
-50     0     2.100      35.7      51.4  1.393  T30 over 2.180-2.790 s, r2 0.942, curved: T20 1.025
+50     0     2.050      35.7      51.4  1.393  T30 over 2.180-2.790 s, r2 0.942, curved: T20 1.025
 
 END
 
 expect_table report unsmoothed.txt <<'END'
 unsmoothed.txt
  Hz  lost  cutoff s  noise dB  range dB  T60 s  basis
-250     0     2.050      35.3      48.4      -  rejected: the decay isn't straight
+250     0     2.060      35.3      48.4      -  rejected: the decay isn't straight
 
 END
 
@@ -51,9 +51,9 @@ END
 expect_table average m1.txt m2.txt m3.txt m4.txt m5.txt m6.txt <<'END'
 average of 6 files
  Hz  used  lost  cutoff s  noise dB  range dB  T60 s  spread s  basis
- 50     6     0     2.010      36.4      53.0  2.696         -  T30 over 2.180-3.570 s, r2 0.957
-400     6     0     2.000      36.4      53.3  1.994     0.124  T30 over 2.180-3.190 s, r2 0.992
-800     6     0     1.980      36.5      53.5  1.842     0.067  T30 over 2.120-3.040 s, r2 0.994
+ 50     6     0     2.010      36.4      53.1  2.695         -  T30 over 2.190-3.550 s, r2 0.951
+400     6     0     2.000      36.4      53.4  1.977     0.124  T30 over 2.190-3.160 s, r2 0.992
+800     6     0     1.980      36.5      53.5  1.842     0.067  T30 over 2.130-3.040 s, r2 0.994
 
 END
 

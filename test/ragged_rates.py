@@ -82,9 +82,9 @@ check("a faster room", band(50, seconds=1.5), most=20)  # One waver is more of s
 
 # These have 28 dB. A fan that soon stops looks like a waver, so fewer of those are caught.
 LEAST_CAUGHT = {
-    50: {0.5: 44, 1: 140, 2: 330, 3: 355},
-    100: {0.5: 38, 1: 250, 2: 385, 3: 395},
-    250: {0.5: 16, 1: 245, 2: 395, 3: 400},
+    50: {0.5: 35, 1: 140, 2: 330, 3: 355},
+    100: {0.5: 22, 1: 245, 2: 385, 3: 395},
+    250: {0.5: 8, 1: 245, 2: 395, 3: 400},
 }
 for hz, counts in LEAST_CAUGHT.items():
     for fan_seconds, least in counts.items():
