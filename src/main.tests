@@ -348,10 +348,10 @@ fn two_slopes(later_step: Int, noise: Int, lost: (Int, Int) = (0, 0)) -> List<Le
   })
 }
 
-// Reports on a listing of these bands, with 50 ms between levels.
-fn expect_rows(bands: [Band], exit_code: u8, rows: [Str]) {
+// Reports on a listing of these bands.
+fn expect_rows(bands: [Band], exit_code: u8, rows: [Str], interval_us: u32 = 50_000) {
   titles = "  Hz  lost  cutoff s  noise dB  range dB  T60 s  basis"
-  write_listing("room.txt", bands)
+  write_listing("room.txt", bands, interval_us)
   result = run_command("report room.txt")
   expect result.stdout == "room.txt\n{titles}\n{rows.join("\n")}\n\n"
   expect result.exit_code == exit_code and result.stderr.contains("damaged") == (exit_code == 1)
@@ -900,4 +900,36 @@ test "a dropout in one file of twelve doesn't move their average" with scenarios
         """,
     }
   })
+}
+
+test "a knock isn't measured in place of the source" with scenarios {
+  knock = List.filled_by(33, at => 980 - 22 * max(at - 2, 0))
+  band = overwritten(long_source(1000, 4, length: 600), 450, knock)
+  with_tool(
+    () => expect_rows(
+      [band],
+      0,
+      ["1000     0     2.000      30.0      60.0  1.500  T30 over 2.130-2.870 s, r2 1.000"],
+      interval_us: 10_000,
+    )
+  )
+}
+
+test "a lone bang is measured, and so is the louder of two long bursts" with scenarios {
+  softer = List.filled_by(211, at => 850 - 5 * max(at - 100, 0))
+  bands = [
+    Fade { hz: 500, cutoff: 54, step: 4, length: 700 }.band_with(0, 50, 300),
+    overwritten(Fade { hz: 1000, cutoff: 100, step: 4, length: 700 }.band(), 350, softer),
+  ]
+  with_tool(
+    () => expect_rows(
+      bands,
+      0,
+      [
+        " 500     0     0.540      30.0      60.0  1.500  T30 over 0.670-1.410 s, r2 1.000",
+        "1000     0     1.000      30.0      60.0  1.500  T30 over 1.130-1.870 s, r2 1.000",
+      ],
+      interval_us: 10_000,
+    )
+  )
 }
