@@ -201,6 +201,29 @@ test "no later sound moves the stretch" (source_on: Later, duration: u8, steady_
   }
 }
 
+type KnockOffset = Int where 0 <= it <= 300
+type KnockLength = Int where 1 <= it <= 49
+type KnockDb = Int where 91 <= it <= 115
+
+// The source is on from 400 to 800, and the room is quiet again by 1200.
+test "no knock before the source or after its decay is measured, or lends range to a weak band" (
+  offset: KnockOffset,
+  length: KnockLength,
+  steady_db: KnockDb,
+) {
+  room = Room { noise_db: each(30.0, 60.0), source_on: 400, source_off: 800, length: 2000 }
+  source_on = each(0, 1200) + offset
+  knock = Room {
+    seconds: 0.1,
+    steady_db: F64(steady_db),
+    source_on,
+    source_off: source_on + length,
+  }
+
+  expect analyze(room.levels_over(knock), rooms.interval_us)
+    == analyze(room.levels(), rooms.interval_us)
+}
+
 // The first room takes 25 levels to fall 5 dB, and the second takes less than one.
 test "a curve has passed a level once it stays below it for a fall of 5 dB, and for 3 levels" {
   (seconds, last, settling) = each((1.5, 274, 25), (0.05, 105, 3))
