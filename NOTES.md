@@ -56,6 +56,9 @@ The rules about levels and bands hold for `average` as they do for `report`, and
   a gap, it's taken to fall evenly.
 - A sound has to peak 10 dB above the noise, and then fade, to have a cutoff. It has faded once three
   levels in five are over 25 dB down, or over halfway to the noise. Of several, the loudest is measured.
+- A sound that's on for under a quarter of a second before its cutoff, not counting its breaks, may be a knock.
+  It gives way to the loudest longer sound, if that one's steady level is over halfway from the noise to the band's
+  peak. The search for one ends at any sound that never fades.
 - If three levels in five are no more than 5 dB below a sound's steady level again, less than half a second
   after it faded, it has come back, and its cutoff is that of its later fall. A longer break separates two sounds.
   - If it's back at the end of a gap, it's taken to have come back at the gap's start.

@@ -6,6 +6,9 @@ import ./levels { Level }
 // A sound that's closer than this to the noise can't be told from it.
 const least_signal = 100
 
+// A sound that's on for less than this may be a knock.
+const least_source_us = 250_000
+
 // A peak that's further than this above the steady level doesn't say how loud the sound is.
 const peak_margin = 30
 
@@ -23,14 +26,41 @@ pub data Cutoff { index: Size, steady_level: Level }
 
 pub type Sound {
   pub readonly cutoff: Cutoff,
+  start: Size,   // Its first index, or the first of a gap that it comes out of.
+  length: Int,   // How many intervals it was on for, or may have been in its gaps.
   corner: Size,  // The position of its cutoff.
   faded: Size,   // The position where it fades after that.
   scatter: Int,  // The median distance of its levels from the steady level.
 }
 
-// Returns the loudest sound, or none if no sound stands out and then fades.
+// Returns the loudest sound that isn't a knock, or none if no sound stands out and then fades.
 pub fn find_source(track: Track) -> Sound? {
-  sound_at(track, try track.points.find_max_by(point => point.smoothed))
+  peak_at = try track.points.find_max_by(point => point.smoothed)
+  loudest = try sound_at(track, peak_at)
+  if loudest.is_long(track.interval_us) { return loudest }
+
+  halfway = (Int(track.points[peak_at].smoothed) + track.noise).floor_div(2)
+  long = loudest_long_sound(track, halfway) else return loudest
+  if long.cutoff.steady_level > halfway { long } else { loudest }
+}
+
+fn Sound.is_long(self, interval_us: u32) -> Bool { @length * interval_us >= least_source_us }
+
+// Tries the sounds that peak above `least`, loudest first, until one is long or never fades.
+fn loudest_long_sound(track: Track, least: Int) -> Sound? {
+  points = track.points
+  peaks = List.filled_by(points.size, at => at).filter(at => points[at].smoothed > least)
+  var is_tried = List.filled(points.size, false)
+  for peak_at in peaks.sorted_by(at => -points[at].smoothed) {
+    if is_tried[peak_at] { continue }
+    sound = try sound_at(track, peak_at)
+    if sound.is_long(track.interval_us) { return sound }
+
+    onset = points.partition_point(point => point.index < sound.start)
+    for at in min(onset, peak_at)..sound.faded { is_tried[at] = true }
+  }
+
+  none
 }
 
 // For half a second after the sound first fades from this cutoff, it isn't back within 5 dB.
@@ -118,7 +148,9 @@ fn measure(track: Track, at: Size, resumed: Size, level: Int, trough: Int) -> So
 
   // The steady level comes from every part, since one part of a ragged sound may be just a crest.
   var heard = copy points[built_up..=corner]
+  var in_breaks = 0
   while track.left_off(onset, level) is some(last) {
+    in_breaks += onset - last - 1
     onset = track.last_rise(last, quiet)
     heard.extend(points[onset..=last])
   }
@@ -126,7 +158,8 @@ fn measure(track: Track, at: Size, resumed: Size, level: Int, trough: Int) -> So
   levels = heard.map(point => without_outlier(point).level)
   cutoff = Cutoff { index: points[corner].index, steady_level: median(levels) }
   scatter = median(levels.map(other => Int(other - cutoff.steady_level).abs()))
-  Sound { cutoff, corner, faded, scatter }
+  start = track.earliest_index(onset)
+  Sound { cutoff, start, length: cutoff.index - start - in_breaks, corner, faded, scatter }
 }
 
 // The peak may be a bump on the steady level, so the build-up ends at the usual level before it.

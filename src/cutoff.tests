@@ -149,6 +149,34 @@ test "no one or two levels move the cutoff by over 25 ms, or the steady level by
   }
 }
 
+// A quarter of a second is 50 levels.
+test "a sound gives way to a softer one only if it's on for under a quarter of a second" {
+  (source_off, index) = each((649, 100), (650, 650))
+  loud = Room { seconds: 0.3, steady_db: 98.0, source_on: 600, source_off }
+  expect cutoff_of(Room {}.levels_over(loud))?.index == index
+}
+
+test "a bang only gives way to a long sound that's over halfway up to it from the noise" {
+  (steady_db, source_off, index) = each((60.1, 50, 50), (60.0, 50, 505), (80.0, 49, 505))
+  hum = Room { seconds: 0.1, steady_db, source_off }
+  expect cutoff_of(hum.levels_over(Room { source_on: 500, source_off: 505 }))?.index == index
+}
+
+test "the breaks between knocks don't make them one long sound" {
+  var levels = Room {}.levels()
+  for index in 500..800 {
+    if index % 60 < 6 { levels[index] = 980 }
+  }
+
+  expect cutoff_of(levels) == Cutoff { index: 100, steady_level: 900 }
+}
+
+test "after a knock, the louder of two long bursts is still measured" {
+  (loud, soft) = (Room {}.levels_with(700, 706, 980), Room { steady_db: 88.0 }.levels())
+  expect cutoff_of(loud + soft)?.index == 100
+  expect cutoff_of(soft + loud)?.index == 1100
+}
+
 test "a sound has to peak 10 dB above the noise" {
   silent = Room { steady_db: 0.0 }
   expect cutoff_of(silent.levels_with(50, 101, 400)) == Cutoff { index: 100, steady_level: 400 }
