@@ -933,3 +933,15 @@ test "a lone bang is measured, and so is the louder of two long bursts" with sce
     )
   )
 }
+
+test "a band that lost only the first half of its source keeps its time" with scenarios {
+  band = Fade { hz: 1000, cutoff: 200, step: 4, length: 600 }.band_with(0, 100, none)
+  with_tool(
+    () => expect_rows(
+      [band],
+      1,
+      ["1000   100     2.000      30.0      60.0  1.500  T30 over 2.130-2.870 s, r2 1.000"],
+      interval_us: 10_000,
+    )
+  )
+}
