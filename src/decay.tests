@@ -426,6 +426,15 @@ test "no gaps lead to a wrong estimate" (gaps: List<(Index, u8)>) {
   }
 }
 
+type AfterCutoff = Int where 401 <= it <= 800
+
+// What's left of the decay may have any range, or none.
+test "a band whose source was lost is told so, whatever its range" (end: AfterCutoff, seed: u64) {
+  room = Room { ripple_db: each(0.0, 3.0), seed, source_on: 40, source_off: 400 }
+  levels = with_beats(room.levels_with(each(0, 30), end, none), period: each(1, 20, 45))
+  expect verdict_on(levels) is :rejected(:cutoff_damaged)
+}
+
 // The gaps are clear of the cutoff and the last tenth. The noise varies, so it isn't padding.
 test "no gaps in a decay are taken for its noise" (gaps: List<(u8, u8)>, seed: u64) {
   room = Room { seconds: each(0.2, 0.5, 1.5), ripple_db: each(0.2, 2.0), seed }
