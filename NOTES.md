@@ -70,6 +70,10 @@ The rules about levels and bands hold for `average` as they do for `report`, and
 - Clicks and dropouts of one or two levels don't count toward the cutoff or the steady level. Those
   are levels over 3 dB from the median of the five around them.
 - A band is rejected if a level within 5 of its cutoff is lost.
+- If a gap touches the sound before its cutoff, and under half a second of that sound's levels survive before
+  the cutoff, the band is told "damage may hide the cutoff", whatever its range. The sound starts where it
+  rises above the level at which it would have faded. Such a gap counts toward its length, so what's left of
+  a lost source isn't passed over as a knock.
 - A curve has passed either end of a stretch once it stays below that level for as long as it takes
   to fall 5 dB, and for at least 3 levels. No sound after that moves the stretch.
 - A stretch with over a third of its levels lost isn't used. T30 then falls back to T20.

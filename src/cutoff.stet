@@ -26,11 +26,11 @@ pub data Cutoff { index: Size, steady_level: Level }
 
 pub type Sound {
   pub readonly cutoff: Cutoff,
-  start: Size,   // Its first index, or the first of a gap that it comes out of.
-  length: Int,   // How many intervals it was on for, or may have been in its gaps.
-  corner: Size,  // The position of its cutoff.
-  faded: Size,   // The position where it fades after that.
-  scatter: Int,  // The median distance of its levels from the steady level.
+  pub readonly start: Size,  // Its first index, or the first of a gap that it comes out of.
+  length: Int,               // How many intervals it was on for, or may have been in its gaps.
+  corner: Size,              // The position of its cutoff.
+  faded: Size,               // The position where it fades after that.
+  scatter: Int,              // The median distance of its levels from the steady level.
 }
 
 // Returns the loudest sound that isn't a knock, or none if no sound stands out and then fades.

@@ -22,6 +22,9 @@ const curved_percent = 10
 // A corner that's found within this many levels of a gap may really be inside it.
 const cutoff_clearance = 5
 
+// If less than this of a sound survives a gap, it may be just a waver in the source's decay.
+const least_surviving_us = 500_000
+
 // A curve has passed a level for good once it has stayed below it for as long as this fall takes,
 // and for longer than a dropout.
 const settling_fall = 50
@@ -119,7 +122,8 @@ pub fn analyze(recorded: [Level?], interval_us: u32) -> Analysis {
   }
 
   cutoff = source.cutoff
-  if is_near_gap(levels, cutoff.index) {
+  before_cutoff = levels[source.start..cutoff.index]
+  if is_near_gap(levels, cutoff.index) or is_source_lost(before_cutoff, interval_us) {
     return Analysis { noise: background, verdict: :rejected(:cutoff_damaged) }
   }
 
@@ -183,6 +187,10 @@ fn is_near_gap(levels: [Level?], index: Size) -> Bool {
   claim result or is_clear_of_gaps(levels, index)
 
   levels[max(index - cutoff_clearance, 0)..min(index + cutoff_clearance + 1, levels.size)].has(none)
+}
+
+fn is_source_lost(sound: [Level?], interval_us: u32) -> Bool {
+  sound.has(none) and sound.count(level => level is not none) * interval_us < least_surviving_us
 }
 
 // Returns the points after the cutoff, up to the first that's down in the noise.

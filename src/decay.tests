@@ -376,16 +376,45 @@ test "an intact curve that jumps in and out of the noise isn't called damaged" {
   expect verdict_on(List.filled(10, Level.of(1827)) + jumps + rise) is :rejected(:not_straight)
 }
 
-test "one lost run leaves the estimate alone, unless it hides the cutoff" {
-  room = Room {}
+// The first source has no level to spare from its half second, and the second has just one run.
+test "one lost run leaves the estimate alone, unless it may hide the cutoff" {
+  (source_off, first_rejected) = each((100, 0), (132, 96))
+  room = Room { source_off }
   for from in 0..=room.length - 32 {
     levels = room.levels_with(from, from + 32, none)
-    if 64 <= from <= 105 {
+    if first_rejected <= from <= source_off + 5 {
       expect verdict_on(levels) is :rejected(:cutoff_damaged)
     } else {
       expect estimate_of(levels).percent_off(room) < 1.0
     }
   }
+}
+
+test "half a second of a sound has to survive a gap, whatever its range" {
+  room = Room { noise_db: each(30.0, 60.0), source_off: 400 }
+  from = each(0, 50)
+  expect verdict_on(room.levels_with(from, from + 300, none)) == verdict_on(room.levels())
+  expect analyze(room.levels_with(from, from + 301, none), rooms.interval_us)
+    is Analysis { cutoff: none, verdict: :rejected(:cutoff_damaged), .. }
+}
+
+test "a gap only counts against a short sound that it touches" {
+  bang = Room { source_on: 100, source_off: 110 }
+  expect verdict_on(bang.levels_with(50, 99, none)) == verdict_on(bang.levels())
+  expect verdict_on(bang.levels_with(each(50, 99), 100, none)) is :rejected(:cutoff_damaged)
+}
+
+test "what survives of a sound counts from before its dropouts" {
+  room = Room { source_off: 400 }
+  var levels = room.levels_with(350, 360, 300)
+  levels[380] = none
+  expect verdict_on(levels) == verdict_on(room.levels())
+}
+
+test "a knock isn't measured in place of a source that was lost" {
+  var levels = Room {}.levels_over(Room { steady_db: 98.0, source_on: 500, source_off: 505 })
+  for index in 0..each(90, 150) { levels[index] = none }
+  expect verdict_on(levels) is :rejected(:cutoff_damaged)
 }
 
 test "heavy damage shortens the stretch, or rejects the band" {
