@@ -321,6 +321,11 @@ test "no dropout under half a second changes a band's results" (
   expect found.cutoff?.index == 400 or (peak_at == 396 and found.cutoff?.index == 399)
 }
 
+test "a long dip just before the cutoff isn't fitted as part of the decay" {
+  room = Room { source_off: 400 }
+  expect verdict_on(room.levels_with(340, 394, 780)) == verdict_on(room.levels())
+}
+
 test "a decay has no stretch unless it gets to the bottom of it" {
   cutoff = Cutoff { index: 100, steady_level: 900 }
   points = surviving_points(Room {}.levels())
