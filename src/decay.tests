@@ -326,6 +326,15 @@ test "a long dip just before the cutoff isn't fitted as part of the decay" {
   expect verdict_on(room.levels_with(340, 394, 780)) == verdict_on(room.levels())
 }
 
+type DipLevel = Int where 650 <= it <= 799
+
+test "no dip of over 10 dB gets into a decay" (length: MuteLength, end: MuteEnd, level: DipLevel) {
+  room = Room { seconds: each(1.5, 3.0), source_off: 400, length: 1500 }
+  found = analyze(room.levels_with(end - length, end, Level.of(level)), rooms.interval_us)
+  expect found.cutoff is some(cutoff) and cutoff.index >= 400
+  expect found.verdict is :estimated(estimate) and estimate.percent_off(room) < 1.0
+}
+
 test "a decay has no stretch unless it gets to the bottom of it" {
   cutoff = Cutoff { index: 100, steady_level: 900 }
   points = surviving_points(Room {}.levels())
