@@ -64,9 +64,12 @@ The rules about levels and bands hold for `average` as they do for `report`, and
   - If it's back at the end of a gap, it's taken to have come back at the gap's start.
   - Its steady level comes from all its parts, without the breaks.
   - A sound whose steady level is under 10 dB above the noise isn't followed any further.
+- A sound that hasn't faded can come back from a dip in the same way, if it then stays out of it for a quarter
+  of a second. A dip is a fall of over 10 dB, plus 12 times the sound's scatter, which is the median distance
+  of its levels from its steady level.
 - A fade is measured from a sound's peak, or from its steady level if the peak is over 3 dB above that.
-  - In that case the cutoff's fit goes on past the fade, by 12 times the median distance of the sound's levels
-    from its steady level. It stops at the noise, or after 0.3 s.
+  - In that case the cutoff's fit goes on past the fade, by 12 times the scatter. It stops at the noise, or
+    after 0.3 s.
 - Clicks and dropouts of one or two levels don't count toward the cutoff or the steady level. Those
   are levels over 3 dB from the median of the five around them.
 - A band is rejected if a level within 5 of its cutoff is lost.

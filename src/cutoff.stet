@@ -9,6 +9,9 @@ const least_signal = 100
 // A sound that's on for less than this may be a knock.
 const least_source_us = 250_000
 
+// A smooth sound that falls by more than this has dipped, even if it hasn't faded.
+const dip_depth = 100
+
 // A peak that's further than this above the steady level doesn't say how loud the sound is.
 const peak_margin = 30
 
@@ -120,7 +123,7 @@ fn sound_at(track: Track, peak_at: Size) -> Sound? {
       continue
     }
 
-    resumed = sound.last_return(track, level) else return sound
+    resumed = sound.last_return(track, level) else sound.end_of_dip(track) else return sound
   }
 }
 
@@ -132,6 +135,19 @@ fn Sound.last_return(self, track: Track, level: Int) -> Size? {
   var last = try track.next_return(@corner + 1, steady, quiet)
   while track.next_return(last, steady, quiet) is some(back) { last = back }
   last
+}
+
+// A long dip pulls the corner ahead of it. This returns where the sound is back from such a dip,
+// unless it's only back for as long as a knock.
+fn Sound.end_of_dip(self, track: Track) -> Size? {
+  steady = Int(@cutoff.steady_level)
+  low = steady - dip_depth - trough_scatters * @scatter
+  risen = track.last_rise(try track.last_loud(@faded, steady), low)
+  if risen <= @corner + 1 { return none }
+
+  back = try track.next_loud(risen, steady)
+  fallen = try track.first_below(back, low)
+  if track.us_between(back, fallen) < least_source_us { none } else { back }
 }
 
 // Measures the sound at about `level` that's heard at `at`, as far as its next fade. The corner is

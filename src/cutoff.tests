@@ -1,9 +1,13 @@
 import ./curve { surviving_points }
 import ./rooms { Room }
 
+fn track_of(points: [Point]) -> Track {
+  Track { points, noise: 300, interval_us: rooms.interval_us }
+}
+
 fn cutoff_of(levels: [Level?]) -> Cutoff? {
   points = surviving_points(levels)
-  find_source(Track { points, noise: 300, interval_us: rooms.interval_us })?.cutoff
+  find_source(track_of(points))?.cutoff
 }
 
 test "a clean cutoff is found exactly, however long the source was on" {
@@ -79,6 +83,15 @@ test "a gap counts toward a break, unless the sound may have come back in it" {
   expect cutoff_of(levels)?.index == index
 }
 
+// The room is 20 dB down at 200, so it hasn't faded. The second sound stops dead.
+test "a sound has to stay out of a dip for a quarter of a second to be back from it" {
+  (source_off, back) = each((249, Size.of(200)), (248, none))
+  second = Room { seconds: 0.001, steady_db: 88.0, source_on: 200, source_off }
+  cutoff = Cutoff { index: 100, steady_level: 900 }
+  sound = Sound { cutoff, start: 0, length: 100, corner: 100, faded: source_off + 1, scatter: 0 }
+  expect sound.end_of_dip(track_of(surviving_points(Room {}.levels_over(second)))) == back
+}
+
 test "a sound that comes back and never stops has no cutoff" {
   expect cutoff_of(Room { source_off: 1000 }.levels_with(900, 990, 300)) is none
 }
@@ -109,7 +122,7 @@ test "a bump or a dropout doesn't change the steady level" {
 test "a sound fades from its steady level if its peak is over 3 dB above that" {
   (peak, faded) = each((Level(930), 211), (931, 226))
   points = surviving_points(Room {}.levels_with(10, 13, peak))
-  expect find_source(Track { points, noise: 300, interval_us: rooms.interval_us })?.faded == faded
+  expect find_source(track_of(points))?.faded == faded
 }
 
 test "a bang while the source is on isn't its cutoff" {
@@ -122,7 +135,7 @@ test "a bang while the source is on isn't its cutoff" {
 
 test "a ragged decay is fitted past its fade, but not into the noise or for over 0.3 s" {
   points = surviving_points(Room {}.levels())
-  track = Track { points, noise: 300, interval_us: rooms.interval_us }
+  track = track_of(points)
   expect end_of_fit(track, 226, deep: 650) == 226
   expect end_of_fit(track, 226, deep: 600) == 251
   expect end_of_fit(track, 226, deep: 400) == 286
