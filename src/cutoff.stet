@@ -1,5 +1,5 @@
 // Finds the moment when the source was switched off. Levels are in tenths of a decibel.
-import ./curve { Point, mean_level, median }
+import ./curve { Point, is_in_order, mean_level, median }
 import ./fades { Track }
 import ./levels { Level }
 
@@ -38,6 +38,8 @@ pub type Sound {
 
 // Returns the loudest sound that isn't a knock, or none if no sound stands out and then fades.
 pub fn find_source(track: Track) -> Sound? {
+  claim if result is some(found) { found.has_ended(track) }
+
   peak_at = try track.points.find_max_by(point => point.smoothed)
   loudest = try sound_at(track, peak_at)
   if loudest.is_long(track.interval_us) { return loudest }
@@ -51,6 +53,8 @@ fn Sound.is_long(self, interval_us: u32) -> Bool { @length * interval_us >= leas
 
 // Tries the sounds that peak above `least`, loudest first, until one is long or never fades.
 fn loudest_long_sound(track: Track, least: Int) -> Sound? {
+  claim if result is some(found) { found.has_ended(track) }
+
   points = track.points
   peaks = List.filled_by(points.size, at => at).filter(at => points[at].smoothed > least)
   var is_tried = List.filled(points.size, false)
@@ -64,6 +68,14 @@ fn loudest_long_sound(track: Track, least: Int) -> Sound? {
   }
 
   none
+}
+
+spec fn Sound.has_ended(self, track: Track) -> Bool {
+  if is_in_order(track.points) and @cutoff.steady_level - track.noise >= least_signal {
+    stays_away(track.points, @cutoff, track.noise, track.interval_us)
+  } else {
+    true
+  }
 }
 
 // For half a second after the sound first fades from this cutoff, it isn't back within 5 dB.
@@ -106,6 +118,8 @@ fn Cutoff.first_down_by(self, decay: [Point], fall: Int) -> Int? {
 // Returns the sound that has this peak. Its steady level says where it ends, and where it ends says
 // what that level is, so it's measured again until they agree.
 fn sound_at(track: Track, peak_at: Size) -> Sound? {
+  claim if result is some(found) { found.has_ended(track) }
+
   var level = Int(track.points[peak_at].smoothed)
   if level - track.noise < least_signal { return none }
 
@@ -130,6 +144,9 @@ fn sound_at(track: Track, peak_at: Size) -> Sound? {
 // Returns where the sound comes back from the last of the short breaks that follow its cutoff. It
 // was measured as a sound at `level`, and so may have been taken to fade sooner than it does.
 fn Sound.last_return(self, track: Track, level: Int) -> Size? {
+  require @corner < track.points.size and track.points[@corner].index == @cutoff.index
+  claim if result is none { @has_ended(track) }
+
   steady = Int(@cutoff.steady_level)
   quiet = track.quiet_level(max(level, steady))
   var last = try track.next_return(@corner + 1, steady, quiet)
@@ -153,6 +170,10 @@ fn Sound.end_of_dip(self, track: Track) -> Size? {
 // Measures the sound at about `level` that's heard at `at`, as far as its next fade. The corner is
 // fitted to its last part, which starts no sooner than `resumed`.
 fn measure(track: Track, at: Size, resumed: Size, level: Int, trough: Int) -> Sound? {
+  claim if result is some(found) {
+    found.corner < track.points.size and track.points[found.corner].index == found.cutoff.index
+  }
+
   points = track.points
   quiet = track.quiet_level(level)
   var onset = max(track.last_rise(at, quiet), resumed)
