@@ -224,6 +224,13 @@ test "no knock before the source or after its decay is measured, or lends range 
     == analyze(room.levels(), rooms.interval_us)
 }
 
+// This room has faded at 142, and is down in its noise by 200.
+test "a louder knock soon after the decay isn't the source's return" {
+  (room, source_on) = (Room { seconds: 0.5 }, each(200..250))
+  knock = Room { seconds: 0.27, steady_db: each(98.0, 115.0), source_on, source_off: source_on + 5 }
+  expect verdict_on(room.levels_over(knock)) == verdict_on(room.levels())
+}
+
 // The first room takes 25 levels to fall 5 dB, and the second takes less than one.
 test "a curve has passed a level once it stays below it for a fall of 5 dB, and for 3 levels" {
   (seconds, last, settling) = each((1.5, 274, 25), (0.05, 105, 3))
