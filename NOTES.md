@@ -62,6 +62,8 @@ The rules about levels and bands hold for `average` as they do for `report`, and
 - If three levels in five are no more than 5 dB below a sound's steady level again, less than half a second
   after it faded, it has come back, and its cutoff is that of its later fall. A longer break separates two sounds.
   - If it's back at the end of a gap, it's taken to have come back at the gap's start.
+  - A knock isn't a return if it's the band's loudest sound, peaks over 5 dB above everything before it, and
+    takes less time to fade than the long sound before it did.
   - Its steady level comes from all its parts, without the breaks.
   - A sound whose steady level is under 10 dB above the noise isn't followed any further.
 - A sound that hasn't faded can come back from a dip in the same way, if it then stays out of it for a quarter

@@ -1,6 +1,6 @@
 // Finds the moment when the source was switched off. Levels are in tenths of a decibel.
 import ./curve { Point, is_in_order, mean_level, median }
-import ./fades { Track }
+import ./fades { Track, return_margin }
 import ./levels { Level }
 
 // A sound that's closer than this to the noise can't be told from it.
@@ -38,7 +38,9 @@ pub type Sound {
 
 // Returns the loudest sound that isn't a knock, or none if no sound stands out and then fades.
 pub fn find_source(track: Track) -> Sound? {
-  claim if result is some(found) { found.has_ended(track) }
+  claim if result is some(found) {
+    found.has_ended(track) or is_followed_by_louder(track.points, found.cutoff)
+  }
 
   peak_at = try track.points.find_max_by(point => point.smoothed)
   loudest = try sound_at(track, peak_at)
@@ -46,8 +48,35 @@ pub fn find_source(track: Track) -> Sound? {
 
   halfway = (Int(track.points[peak_at].smoothed) + track.noise).floor_div(2)
   long = loudest_long_sound(track, halfway) else return loudest
-  if long.cutoff.steady_level > halfway { long } else { loudest }
+  if long.cutoff.steady_level <= halfway { return loudest }
+  long.without_knock(track, loudest) else long
 }
+
+// A knock soon after a fade passes for the sound's return. This returns what came before it, if the
+// knock is too loud to be the source, and falls too fast for the fall before it to be a dropout.
+fn Sound.without_knock(self, track: Track, knock: Sound) -> Sound? {
+  claim if result is some(found) and is_in_order(track.points) {
+    is_followed_by_louder(track.points, found.cutoff)
+  }
+
+  onset = knock.onset(track)
+  if not (onset <= @corner < knock.faded) { return none }
+
+  earlier = Track { ..track, points: track.points[..onset] }
+  peak_at = try earlier.points.find_max_by(point => point.smoothed)
+  knock_peak = try track.points[onset..knock.faded].max_by(point => point.smoothed)
+  if knock_peak.smoothed - earlier.points[peak_at].smoothed <= return_margin { return none }
+
+  sound = try sound_at(earlier, peak_at)
+  is_slower = sound.fall_us(track) > knock.fall_us(track)
+  if sound.is_long(track.interval_us) and is_slower { sound } else { none }
+}
+
+fn Sound.onset(self, track: Track) -> Size {
+  track.points.partition_point(point => point.index < @start)
+}
+
+fn Sound.fall_us(self, track: Track) -> Int { track.us_between(@corner, @faded) }
 
 fn Sound.is_long(self, interval_us: u32) -> Bool { @length * interval_us >= least_source_us }
 
@@ -63,11 +92,21 @@ fn loudest_long_sound(track: Track, least: Int) -> Sound? {
     sound = try sound_at(track, peak_at)
     if sound.is_long(track.interval_us) { return sound }
 
-    onset = points.partition_point(point => point.index < sound.start)
-    for at in min(onset, peak_at)..sound.faded { is_tried[at] = true }
+    for at in min(sound.onset(track), peak_at)..sound.faded { is_tried[at] = true }
   }
 
   none
+}
+
+fn Sound.is_on(self, track: Track) -> Bool { track.points.get(@corner)?.index == @cutoff.index }
+
+// Something after this cutoff is over 5 dB louder than everything up to it.
+pub spec fn is_followed_by_louder(points: [Point], cutoff: Cutoff) -> Bool {
+  any later in points {
+    every point in points {
+      if point.index <= cutoff.index { later.smoothed > point.smoothed + 50 }
+    }
+  }
 }
 
 spec fn Sound.has_ended(self, track: Track) -> Bool {
@@ -118,7 +157,7 @@ fn Cutoff.first_down_by(self, decay: [Point], fall: Int) -> Int? {
 // Returns the sound that has this peak. Its steady level says where it ends, and where it ends says
 // what that level is, so it's measured again until they agree.
 fn sound_at(track: Track, peak_at: Size) -> Sound? {
-  claim if result is some(found) { found.has_ended(track) }
+  claim if result is some(found) { found.has_ended(track) and found.is_on(track) }
 
   var level = Int(track.points[peak_at].smoothed)
   if level - track.noise < least_signal { return none }
@@ -144,7 +183,7 @@ fn sound_at(track: Track, peak_at: Size) -> Sound? {
 // Returns where the sound comes back from the last of the short breaks that follow its cutoff. It
 // was measured as a sound at `level`, and so may have been taken to fade sooner than it does.
 fn Sound.last_return(self, track: Track, level: Int) -> Size? {
-  require @corner < track.points.size and track.points[@corner].index == @cutoff.index
+  require @is_on(track)
   claim if result is none { @has_ended(track) }
 
   steady = Int(@cutoff.steady_level)
@@ -170,9 +209,7 @@ fn Sound.end_of_dip(self, track: Track) -> Size? {
 // Measures the sound at about `level` that's heard at `at`, as far as its next fade. The corner is
 // fitted to its last part, which starts no sooner than `resumed`.
 fn measure(track: Track, at: Size, resumed: Size, level: Int, trough: Int) -> Sound? {
-  claim if result is some(found) {
-    found.corner < track.points.size and track.points[found.corner].index == found.cutoff.index
-  }
+  claim if result is some(found) { found.is_on(track) }
 
   points = track.points
   quiet = track.quiet_level(level)

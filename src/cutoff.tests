@@ -184,6 +184,19 @@ test "the breaks between knocks don't make them one long sound" {
   expect cutoff_of(levels) == Cutoff { index: 100, steady_level: 900 }
 }
 
+test "a short return is only a knock if it's over 5 dB louder, and falls faster" {
+  (steady_db, seconds, index) = each((95.1, 1.4, 100), (95.0, 1.4, 305), (95.1, 1.5, 305))
+  later = Room { seconds, steady_db, source_on: 300, source_off: 305 }
+  expect cutoff_of(Room {}.levels_over(later))?.index == index
+}
+
+test "a source that comes back with a pop has still come back" {
+  end = each(360..397)
+  var levels = Room { source_off: 400 }.levels_with(340, end, 300)
+  for index in end..end + 4 { levels[index] = 980 }
+  expect cutoff_of(levels) is some(cutoff) and cutoff.index >= end
+}
+
 test "after a knock, the louder of two long bursts is still measured" {
   (loud, soft) = (Room {}.levels_with(700, 706, 980), Room { steady_db: 88.0 }.levels())
   expect cutoff_of(loud + soft)?.index == 100

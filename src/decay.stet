@@ -1,7 +1,7 @@
 // Chooses the usable stretch of a band's curve, and estimates from it the time to fade by 60 dB.
 // Levels are in tenths of a decibel.
 import ./curve { Line, Point, crossing, falls_faster, fit_line, surviving_count, surviving_points }
-import ./cutoff { Cutoff, find_source, stays_away }
+import ./cutoff { Cutoff, find_source, is_followed_by_louder, stays_away }
 import ./fades { Track }
 import ./floor { find_floor }
 import ./levels { Level }
@@ -104,11 +104,14 @@ pub fn analyze(recorded: [Level?], interval_us: u32) -> Analysis {
     result.cutoff is some(cutoff) and is_supported(without_padding(recorded), cutoff, estimate)
   }
 
-  // No time comes from a fall that the source comes back from within half a second.
+  // No time comes from a fall that the source comes back from within half a second. What comes
+  // back may be a knock if it's much louder.
   claim if result.verdict is :estimated(_) {
+    survivors = surviving_points(without_padding(recorded))
     result.cutoff is some(cutoff)
       and last_tenths_noise(without_padding(recorded)) is some(noise)
-      and stays_away(surviving_points(without_padding(recorded)), cutoff, noise, interval_us)
+      and (stays_away(survivors, cutoff, noise, interval_us)
+        or is_followed_by_louder(survivors, cutoff))
   }
 
   levels = without_padding(recorded)

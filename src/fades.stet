@@ -7,7 +7,7 @@ import ./levels { Level }
 const fade_depth = 250
 
 // It has come back if it's within this of its steady level again, in less than this time.
-const return_margin = 50
+pub const return_margin = 50
 const least_break_us = 500_000
 
 // A band's curve. Its methods take and return positions in `points`, which skip the lost levels.
