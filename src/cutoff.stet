@@ -27,6 +27,28 @@ const outlier_margin = 30
 // `steady_level` is the level while the source was on.
 pub data Cutoff { index: Size, steady_level: Level }
 
+// Returns how many intervals a fall of this size takes, at the pace of the decay's first 20 dB, or
+// none if it never gets that far. Near the source a decay starts with a sudden drop, so if the last
+// 10 dB of those were slower, this goes by them.
+pub fn Cutoff.time_to_fall(self, decay: [Point], fall: Int) -> Int? {
+  at_10_db = try @first_down_by(decay, 100)
+  at_20_db = try @first_down_by(decay, 200)
+  max((at_20_db - @index) * fall / 200, (at_20_db - at_10_db) * fall / 100)
+}
+
+// Returns the first index at which the decay has fallen this far. Across a gap it's taken to fall
+// evenly, since the gap's end would make it seem slower than it is.
+fn Cutoff.first_down_by(self, decay: [Point], fall: Int) -> Int? {
+  target = @steady_level - fall
+  at = try decay.find_where(point => point.smoothed <= target)
+  if at == 0 { return decay[0].index }
+
+  (above, below) = (decay[at - 1], decay[at])
+  intervals = below.index - above.index
+  above.index + (intervals * (above.smoothed - target)).ceil_div(above.smoothed - below.smoothed)
+}
+
+// One sound, with any short breaks in it. Positions are those of its track.
 pub type Sound {
   pub readonly cutoff: Cutoff,
   pub readonly start: Size,  // Its first index, or the first of a gap that it comes out of.
@@ -96,62 +118,6 @@ fn loudest_long_sound(track: Track, least: Int) -> Sound? {
   }
 
   none
-}
-
-fn Sound.is_on(self, track: Track) -> Bool { track.points.get(@corner)?.index == @cutoff.index }
-
-// Something after this cutoff is over 5 dB louder than everything up to it.
-pub spec fn is_followed_by_louder(points: [Point], cutoff: Cutoff) -> Bool {
-  any later in points {
-    every point in points {
-      if point.index <= cutoff.index { later.smoothed > point.smoothed + 50 }
-    }
-  }
-}
-
-spec fn Sound.has_ended(self, track: Track) -> Bool {
-  if is_in_order(track.points) and @cutoff.steady_level - track.noise >= least_signal {
-    stays_away(track.points, @cutoff, track.noise, track.interval_us)
-  } else {
-    true
-  }
-}
-
-// For half a second after the sound first fades from this cutoff, it isn't back within 5 dB.
-pub spec fn stays_away(points: [Point], cutoff: Cutoff, noise: Level, interval_us: u32) -> Bool {
-  faded = points.find_where(point => has_faded(point, cutoff, noise)) else return true
-  every at in faded..points.size {
-    if (points[at].index - points[faded].index) * interval_us < 500_000 {
-      points[at].smoothed < cutoff.steady_level - 50
-    }
-  }
-}
-
-spec fn has_faded(point: Point, cutoff: Cutoff, noise: Level) -> Bool {
-  steady = Int(cutoff.steady_level)
-  point.index > cutoff.index
-    and (point.smoothed < steady - 250 or point.smoothed < (steady + noise).floor_div(2))
-}
-
-// Returns how many intervals a fall of this size takes, at the pace of the decay's first 20 dB, or
-// none if it never gets that far. Near the source a decay starts with a sudden drop, so if the last
-// 10 dB of those were slower, this goes by them.
-pub fn Cutoff.time_to_fall(self, decay: [Point], fall: Int) -> Int? {
-  at_10_db = try @first_down_by(decay, 100)
-  at_20_db = try @first_down_by(decay, 200)
-  max((at_20_db - @index) * fall / 200, (at_20_db - at_10_db) * fall / 100)
-}
-
-// Returns the first index at which the decay has fallen this far. Across a gap it's taken to fall
-// evenly, since the gap's end would make it seem slower than it is.
-fn Cutoff.first_down_by(self, decay: [Point], fall: Int) -> Int? {
-  target = @steady_level - fall
-  at = try decay.find_where(point => point.smoothed <= target)
-  if at == 0 { return decay[0].index }
-
-  (above, below) = (decay[at - 1], decay[at])
-  intervals = below.index - above.index
-  above.index + (intervals * (above.smoothed - target)).ceil_div(above.smoothed - below.smoothed)
 }
 
 // Returns the sound that has this peak. Its steady level says where it ends, and where it ends says
@@ -291,4 +257,39 @@ fn find_corner(points: [Point], before: Int) -> Size {
   }
 
   best
+}
+
+fn Sound.is_on(self, track: Track) -> Bool { track.points.get(@corner)?.index == @cutoff.index }
+
+// Something after this cutoff is over 5 dB louder than everything up to it.
+pub spec fn is_followed_by_louder(points: [Point], cutoff: Cutoff) -> Bool {
+  any later in points {
+    every point in points {
+      if point.index <= cutoff.index { later.smoothed > point.smoothed + 50 }
+    }
+  }
+}
+
+spec fn Sound.has_ended(self, track: Track) -> Bool {
+  if is_in_order(track.points) and @cutoff.steady_level - track.noise >= least_signal {
+    stays_away(track.points, @cutoff, track.noise, track.interval_us)
+  } else {
+    true
+  }
+}
+
+// For half a second after the sound first fades from this cutoff, it isn't back within 5 dB.
+pub spec fn stays_away(points: [Point], cutoff: Cutoff, noise: Level, interval_us: u32) -> Bool {
+  faded = points.find_where(point => has_faded(point, cutoff, noise)) else return true
+  every at in faded..points.size {
+    if (points[at].index - points[faded].index) * interval_us < 500_000 {
+      points[at].smoothed < cutoff.steady_level - 50
+    }
+  }
+}
+
+spec fn has_faded(point: Point, cutoff: Cutoff, noise: Level) -> Bool {
+  steady = Int(cutoff.steady_level)
+  point.index > cutoff.index
+    and (point.smoothed < steady - 250 or point.smoothed < (steady + noise).floor_div(2))
 }
