@@ -1,7 +1,10 @@
 # Notes
 
 ## Open questions
-None.
+- Should a knock that's within 5 dB of the source, less than half a second after it fades, be a return? It
+  is, since only a click is ruled out, so the band gets the knock's time.
+- Should a dropout be passed over if it lasts until the decay is over 5 dB down? It isn't, since the sound
+  never comes back to within 5 dB, so the band can get the meter's time.
 
 ## Rules that must always hold
 The rules about levels and bands hold for `average` as they do for `report`, and for the sheet that

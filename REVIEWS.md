@@ -1,4 +1,6 @@
 # Reviews
+Each review is of the program as it was then. Bugs 1, 2, 3, 5, 6 and 8 have since been fixed, and README.md
+gives 4 and 7 as limits. The owner settled every question by keeping the behavior.
 
 ## 2027-01-08, at a32b2c2
 Four bugs, all in the estimates or their reasons. None found in unpacking or in `--csv`.
