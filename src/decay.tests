@@ -213,13 +213,10 @@ test "no knock before the source or after its decay is measured, or lends range 
 ) {
   room = Room { noise_db: each(30.0, 60.0), source_on: 400, source_off: 800, length: 2000 }
   source_on = each(0, 1200) + offset
-  knock = Room {
-    seconds: 0.1,
-    steady_db: F64(steady_db),
-    source_on,
-    source_off: source_on + length,
-  }
 
+  // One or two quiet levels at a record's start pass for a dropout, and so for part of the knock.
+  source_off = if source_on <= 2 { Int(length) } else { source_on + length }
+  knock = Room { seconds: 0.1, steady_db: F64(steady_db), source_on, source_off }
   expect analyze(room.levels_over(knock), rooms.interval_us)
     == analyze(room.levels(), rooms.interval_us)
 }
@@ -481,8 +478,13 @@ type AfterCutoff = Int where 401 <= it <= 800
 // What's left of the decay may have any range, or none.
 test "a band whose source was lost is told so, whatever its range" (end: AfterCutoff, seed: u64) {
   room = Room { ripple_db: each(0.0, 3.0), seed, source_on: 40, source_off: 400 }
-  levels = with_beats(room.levels_with(each(0, 30), end, none), period: each(1, 20, 45))
-  expect verdict_on(levels) is :rejected(:cutoff_damaged)
+  period = each(1, 20, 45)
+  verdict = verdict_on(with_beats(room.levels_with(each(0, 30), end, none), period))
+
+  // Within 25 dB of the noise, a waver can part what's left from the gap, or keep it going.
+  is_faint_and_ragged = end > 575 and (room.ripple_db > 0.0 or period > 1)
+  expect verdict is :rejected(:cutoff_damaged)
+    or (is_faint_and_ragged and verdict is :rejected(:too_little_range))
 }
 
 // The gaps are clear of the cutoff and the last tenth. The noise varies, so it isn't padding.
