@@ -5,7 +5,7 @@ import ./curve { median }
 import ./decay { Analysis, Rejection, Verdict, analyze }
 import ./levels { Level }
 import ./mean { Curve, mean_curve, mean_ignores_order }
-import ./noise { without_padding }
+import ./background { without_padding }
 import ./proofs/order { permutation_filter_map }
 import ./record { Record }
 
@@ -84,7 +84,7 @@ fn measure(record: Record) -> List<Measurement> {
   })
 }
 
-// The source stops in every band at once, and a ragged band's own cutoff is unreliable. Returns
+// The source stops in every band at once, and a narrow band's own cutoff is unreliable. Returns
 // none if no curve is usable.
 fn shared_cutoff(analyses: [Analysis]) -> Size? {
   usable = analyses.filter(found => is_usable(found.verdict))

@@ -3,7 +3,7 @@ import ./curve { Point, is_in_order, mean_level, median }
 import ./fades { Track, return_margin }
 import ./levels { Level }
 
-// A sound that's closer than this to the noise can't be told from it.
+// A sound that's closer than this to the background can't be told from it.
 const least_signal = 100
 
 // A sound that's on for less than this may be a knock.
@@ -12,13 +12,13 @@ const least_source_us = 250_000
 // A smooth sound that falls by more than this has dipped, even if it hasn't faded.
 const dip_depth = 100
 
-// A peak that's further than this above the steady level doesn't say how loud the sound is.
+// A peak that's further than this above the steady level makes a sound uneven.
 const peak_margin = 30
 
-// A ragged sound's troughs may be up to this many times as deep as its scatter.
+// An uneven sound's troughs may be up to this many times as deep as its scatter.
 const trough_scatters = 12
 
-// A ragged decay is followed for no longer than this after it fades, since it may level off.
+// An uneven sound is followed for no longer than this after it fades, since it may level off.
 const most_overrun_us = 300_000
 
 // A level that's further than this from its smoothed one is a click or a dropout.
@@ -68,7 +68,7 @@ pub fn find_source(track: Track) -> Sound? {
   loudest = try sound_at(track, peak_at)
   if loudest.is_long(track.interval_us) { return loudest }
 
-  halfway = (Int(track.points[peak_at].smoothed) + track.noise).floor_div(2)
+  halfway = (Int(track.points[peak_at].smoothed) + track.background).floor_div(2)
   long = loudest_long_sound(track, halfway) else return loudest
   if long.cutoff.steady_level <= halfway { return loudest }
   long.without_knock(track, loudest) else long
@@ -126,15 +126,15 @@ fn sound_at(track: Track, peak_at: Size) -> Sound? {
   claim if result is some(found) { found.has_ended(track) and found.is_on(track) }
 
   var level = Int(track.points[peak_at].smoothed)
-  if level - track.noise < least_signal { return none }
+  if level - track.background < least_signal { return none }
 
   var resumed: Size = 0, trough = 0
   loop {
     sound = try measure(track, max(peak_at, resumed), resumed, level, trough)
     steady = Int(sound.cutoff.steady_level)
 
-    // The noise itself would pass for the return of a sound as faint as this.
-    if steady - track.noise < least_signal { return sound }
+    // The background itself would pass for the return of a sound as faint as this.
+    if steady - track.background < least_signal { return sound }
 
     if level - steady > peak_margin {
       level = steady
@@ -186,7 +186,7 @@ fn measure(track: Track, at: Size, resumed: Size, level: Int, trough: Int) -> So
   fitted = points[built_up..=end_of_fit(track, faded, quiet - trough)].map(without_outlier)
   corner = built_up + find_corner(fitted, before: faded - built_up)
 
-  // The steady level comes from every part, since one part of a ragged sound may be just a crest.
+  // The steady level comes from every part, since one part of an uneven sound may be just a crest.
   var heard = copy points[built_up..=corner]
   var in_breaks = 0
   while track.left_off(onset, level) is some(last) {
@@ -210,11 +210,11 @@ fn build_up(points: [Point]) -> Size {
   rise.find_where(point => point.smoothed >= usual) else panic("the median is one of them")
 }
 
-// A smooth decay's fit ends where it fades, so that a bend lower down can't move the cutoff. A
-// ragged one fades in a trough, with too little of its fall behind it, so it's followed to `deep`.
+// An even sound's fit ends where it fades, so that a bend lower down can't move the cutoff. An
+// uneven one fades in a trough, with too little of its fall behind it, so it's followed to `deep`.
 fn end_of_fit(track: Track, faded: Size, deep: Int) -> Size {
   var last = faded
-  while track.points[last].smoothed >= max(deep, Int(track.noise))
+  while track.points[last].smoothed >= max(deep, Int(track.background))
       and last + 1 < track.points.size
       and track.us_between(faded, last + 1) <= most_overrun_us {
     last += 1
@@ -271,16 +271,21 @@ pub spec fn is_followed_by_louder(points: [Point], cutoff: Cutoff) -> Bool {
 }
 
 spec fn Sound.has_ended(self, track: Track) -> Bool {
-  if is_in_order(track.points) and @cutoff.steady_level - track.noise >= least_signal {
-    stays_away(track.points, @cutoff, track.noise, track.interval_us)
+  if is_in_order(track.points) and @cutoff.steady_level - track.background >= least_signal {
+    stays_away(track.points, @cutoff, track.background, track.interval_us)
   } else {
     true
   }
 }
 
 // For half a second after the sound first fades from this cutoff, it isn't back within 5 dB.
-pub spec fn stays_away(points: [Point], cutoff: Cutoff, noise: Level, interval_us: u32) -> Bool {
-  faded = points.find_where(point => has_faded(point, cutoff, noise)) else return true
+pub spec fn stays_away(
+  points: [Point],
+  cutoff: Cutoff,
+  background: Level,
+  interval_us: u32,
+) -> Bool {
+  faded = points.find_where(point => has_faded(point, cutoff, background)) else return true
   every at in faded..points.size {
     if (points[at].index - points[faded].index) * interval_us < 500_000 {
       points[at].smoothed < cutoff.steady_level - 50
@@ -288,8 +293,8 @@ pub spec fn stays_away(points: [Point], cutoff: Cutoff, noise: Level, interval_u
   }
 }
 
-spec fn has_faded(point: Point, cutoff: Cutoff, noise: Level) -> Bool {
+spec fn has_faded(point: Point, cutoff: Cutoff, background: Level) -> Bool {
   steady = Int(cutoff.steady_level)
   point.index > cutoff.index
-    and (point.smoothed < steady - 250 or point.smoothed < (steady + noise).floor_div(2))
+    and (point.smoothed < steady - 250 or point.smoothed < (steady + background).floor_div(2))
 }

@@ -2,7 +2,7 @@ import ./curve { surviving_points }
 import ./rooms { Room }
 
 fn track_of(points: [Point]) -> Track {
-  Track { points, noise: 300, interval_us: rooms.interval_us }
+  Track { points, background: 300, interval_us: rooms.interval_us }
 }
 
 fn cutoff_of(levels: [Level?]) -> Cutoff? {
@@ -17,7 +17,7 @@ test "a clean cutoff is found exactly, however long the source was on" {
   expect cutoff_of(room.levels()) == Cutoff { index: source_off, steady_level: 900 }
 }
 
-test "a ragged cutoff is found to within 50 ms and 1.5 dB" {
+test "a rippled sound's cutoff is found to within 50 ms and 1.5 dB" {
   room = Room { ripple_db: 3.0, seed: u64(each(0..100)) }
   expect cutoff_of(room.levels()) is some(cutoff)
     and 90 <= cutoff.index <= 110
@@ -35,7 +35,7 @@ test "a bend more than 25 dB down doesn't move the cutoff" {
   expect cutoff_of(Room {}.levels_with(226, 600, 648)) == Cutoff { index: 100, steady_level: 900 }
 }
 
-test "a sound ends once it's over 25 dB down, or over halfway to the noise" {
+test "a sound ends once it's over 25 dB down, or over halfway to the background" {
   (steady_db, quiet) = each((90.0, Level(650)), (60.0, 450))
   room = Room { steady_db, source_off: 1500, length: 2000 }
   expect cutoff_of(room.levels_with(60, 160, quiet)) is some(cutoff) and cutoff.index >= 1500
@@ -133,13 +133,13 @@ test "a bang while the source is on isn't its cutoff" {
     and cutoff.steady_level == 900
 }
 
-test "a ragged decay is fitted past its fade, but not into the noise or for over 0.3 s" {
+test "an uneven sound is fitted past its fade, but not into the background or for over 0.3 s" {
   points = surviving_points(Room {}.levels())
   track = track_of(points)
   expect end_of_fit(track, 226, deep: 650) == 226
   expect end_of_fit(track, 226, deep: 600) == 251
   expect end_of_fit(track, 226, deep: 400) == 286
-  expect end_of_fit(Track { ..track, noise: 600 }, 226, deep: 400) == 251
+  expect end_of_fit(Track { ..track, background: 600 }, 226, deep: 400) == 251
   expect end_of_fit(Track { ..track, points: points[..230] }, 226, deep: 400) == 229
 }
 
@@ -169,7 +169,7 @@ test "a sound gives way to a softer one only if it's on for under a quarter of a
   expect cutoff_of(Room {}.levels_over(loud))?.index == index
 }
 
-test "a bang only gives way to a long sound that's over halfway up to it from the noise" {
+test "a bang only gives way to a long sound that's over halfway up to it from the background" {
   (steady_db, source_off, index) = each((60.1, 50, 50), (60.0, 50, 505), (80.0, 49, 505))
   hum = Room { seconds: 0.1, steady_db, source_off }
   expect cutoff_of(hum.levels_over(Room { source_on: 500, source_off: 505 }))?.index == index
@@ -203,7 +203,7 @@ test "after a knock, the louder of two long bursts is still measured" {
   expect cutoff_of(soft + loud)?.index == 1100
 }
 
-test "a sound has to peak 10 dB above the noise" {
+test "a sound has to peak 10 dB above the background" {
   silent = Room { steady_db: 0.0 }
   expect cutoff_of(silent.levels_with(50, 101, 400)) == Cutoff { index: 100, steady_level: 400 }
   expect cutoff_of(silent.levels_with(50, 101, 399)) is none

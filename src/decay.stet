@@ -1,16 +1,19 @@
 // Chooses the usable stretch of a band's curve, and estimates from it the time to fade by 60 dB.
 // Levels are in tenths of a decibel.
+//
+// A band's background is the level of its last tenth, and its floor is the level at which its decay
+// stops. Its noise, which is reported and limits its range, is the higher of the two.
 import ./curve { Line, Point, crossing, falls_faster, fit_line, surviving_count, surviving_points }
 import ./cutoff { Cutoff, find_source, is_followed_by_louder, stays_away }
 import ./fades { Track }
 import ./floor { find_floor }
 import ./levels { Level }
-import ./noise { background_noise, without_padding }
+import ./background as noise { find_background, without_padding }
 
 // As in ISO 3382, a stretch starts 5 dB below the steady level, and ends 10 dB or more above the
 // noise.
 const skipped_fall = 50
-const noise_margin = 100
+const headroom = 100
 
 const least_band_levels = 30
 const least_stretch_levels = 5
@@ -82,9 +85,9 @@ pub fn analyze(recorded: [Level?], interval_us: u32) -> Analysis {
     without_padding(recorded).last() is some(some(_))
   }
 
-  // A band's noise is never below that of its last tenth.
+  // A band's noise is never below its background.
   claim if result.noise is some(level) {
-    last_tenths_noise(without_padding(recorded)) is some(least) and level >= least
+    background_of(without_padding(recorded)) is some(least) and level >= least
   }
 
   // A band that lost no level is never rejected for damage.
@@ -109,17 +112,17 @@ pub fn analyze(recorded: [Level?], interval_us: u32) -> Analysis {
   claim if result.verdict is :estimated(_) {
     survivors = surviving_points(without_padding(recorded))
     result.cutoff is some(cutoff)
-      and last_tenths_noise(without_padding(recorded)) is some(noise)
-      and (stays_away(survivors, cutoff, noise, interval_us)
+      and background_of(without_padding(recorded)) is some(background)
+      and (stays_away(survivors, cutoff, background, interval_us)
         or is_followed_by_louder(survivors, cutoff))
   }
 
   levels = without_padding(recorded)
   if levels.size < least_band_levels { return Analysis { verdict: :rejected(:too_short) } }
   points = surviving_points(levels)
-  background = background_noise(points, levels.size)
+  background = find_background(points, levels.size)
     else return Analysis { verdict: :rejected(:noise_damaged) }
-  source = find_source(Track { points, noise: background, interval_us }) else {
+  source = find_source(Track { points, background, interval_us }) else {
     reason: Rejection = if levels.has(none) { :cutoff_damaged } else { :no_decay }
     return Analysis { noise: background, verdict: :rejected(reason) }
   }
@@ -131,7 +134,8 @@ pub fn analyze(recorded: [Level?], interval_us: u32) -> Analysis {
   }
 
   later = points[points.partition_point(point => point.index <= cutoff.index)..]
-  noise = max(background, find_floor(later, cutoff, background) else background)
+  floor = find_floor(later, cutoff, background)
+  noise = max(background, floor else background)
   range = Int(cutoff.steady_level) - noise
   if not Method.t20.has_room_in(range) {
     // If the ending is lost, what stood in for the noise may be part of the decay.
@@ -155,8 +159,8 @@ pub fn analyze(recorded: [Level?], interval_us: u32) -> Analysis {
   Analysis { noise, cutoff, verdict: :rejected(reason) }
 }
 
-spec fn last_tenths_noise(levels: [Level?]) -> Level? {
-  if levels.size < 10 { none } else { background_noise(surviving_points(levels), levels.size) }
+spec fn background_of(levels: [Level?]) -> Level? {
+  if levels.size < 10 { none } else { find_background(surviving_points(levels), levels.size) }
 }
 
 // What a band's levels have to hold for it to get this estimate.
@@ -184,7 +188,7 @@ pub fn Verdict.seconds(self) -> F64? {
 // How far the steady level is above the noise.
 pub fn Analysis.range(self) -> Int? { Int(try @cutoff?.steady_level) - try @noise }
 
-fn Method.has_room_in(self, range: Int) -> Bool { skipped_fall + @fall + noise_margin <= range }
+fn Method.has_room_in(self, range: Int) -> Bool { skipped_fall + @fall + headroom <= range }
 
 fn is_near_gap(levels: [Level?], index: Size) -> Bool {
   claim result or is_clear_of_gaps(levels, index)

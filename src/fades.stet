@@ -3,7 +3,7 @@
 import ./curve { Point }
 import ./levels { Level }
 
-// A sound has faded once it's over this far down, or over halfway to the noise.
+// A sound has faded once it's over this far down, or over halfway to the background.
 const fade_depth = 250
 
 // It has come back if it's within this of its steady level again, in less than this time.
@@ -11,11 +11,11 @@ pub const return_margin = 50
 const least_break_us = 500_000
 
 // A band's curve. Its methods take and return positions in `points`, which skip the lost levels.
-pub data Track { points: [Point], noise: Level, interval_us: u32 }
+pub data Track { points: [Point], background: Level, interval_us: u32 }
 
 // A sound at `level` has faded once it's below this.
 pub fn Track.quiet_level(self, level: Int) -> Int {
-  max(level - fade_depth, (level + @noise).floor_div(2))
+  max(level - fade_depth, (level + @background).floor_div(2))
 }
 
 pub fn Track.first_below(self, from: Size, level: Int) -> Size? {

@@ -1,5 +1,5 @@
-// Finds how low a decay gets, since the end of its record can be quieter than the noise that it
-// sank into. Levels are in tenths of a decibel.
+// Finds a decay's floor, which is how low it gets. That can be above the band's background, as when
+// a fan stops before the record ends. Levels are in tenths of a decibel.
 import ./curve { Point, median }
 import ./cutoff { Cutoff }
 import ./levels { Level }
@@ -46,17 +46,28 @@ fn Blocks.smooth_floor(self) -> Level? {
 }
 
 // A ragged decay often stops for a block or two, and then goes on, so a stop alone isn't a floor.
+// It can end in three ways, and it has only the range down to the highest of them.
 fn Blocks.ragged_floor(self, swing: Int, background: Level) -> Level? {
   before_next_sound = @count_until((last, next) => next - last >= max(least_jump, swing))
-  before_noise = @count_until((last, next) => {
+  before_background = @count_until((last, next) => {
     has_stopped(last, next) and not is_clear_of(min(last, next), background)
   })
 
-  falling = min(before_next_sound, before_noise)
+  falling = min(before_next_sound, before_background)
+
+  // It may settle at a loud sound, such as a fan's. Only the time that it spends there tells that
+  // from a waver.
   pauses = @pauses(falling, max(least_progress, swing * pause_percent / 100))
   lingering = lingering_level(@first(before_next_sound), @cutoff, pauses, background)
+
+  // The recording may break off in mid-decay, which leaves no time to linger.
   broken = @find_break(falling + 1, least_break_steps * median_step(@first(falling + 1)))
-  [lingering, broken, @held_level(falling)].filter_map(level => level).max()
+
+  // It may stop within 3 dB of the background, where `lingering_level` doesn't look. That little
+  // can still decide whether a band has enough range.
+  held = @held_level(falling)
+
+  [lingering, broken, held].filter_map(level => level).max()
 }
 
 fn Blocks.first(self, count: Size) -> [Point] { @points.first_items(count * @block_size) }

@@ -76,7 +76,7 @@ test "a ragged decay still breaks off, and still ends at another sound" {
   expect floor_of(room.levels_with(340, 800, 700)) is none
 }
 
-test "a ragged decay's noise is found under 3 dB above the last tenth's" {
+test "a ragged decay's floor is found under 3 dB above the background" {
   room = Room { noise_db: 32.0, ripple_db: 3.0, seed: u64(each(0..10)) }
-  expect floor_of(room.levels_with(850, 1000, 300)) is some(noise) and 300 < noise <= 330
+  expect floor_of(room.levels_with(850, 1000, 300)) is some(floor) and 300 < floor <= 330
 }

@@ -1,4 +1,7 @@
-// Tells a ragged decay's wavers from a noise that it settles at. Levels are in tenths of a decibel.
+// Tells a ragged decay's wavers from a floor that it settles at. Levels are in tenths of a decibel.
+//
+// A decay is followed down to a `bottom`. That's the band's background, or else a floor that has
+// been found above it.
 import ./curve { Point, median }
 import ./cutoff { Cutoff, without_outlier }
 import ./levels { Level }
@@ -6,18 +9,18 @@ import ./levels { Level }
 // A decay that climbs back this far, in two or more of its thirds, is ragged.
 const least_swing = 30
 
-// A level within this of the noise is part of it.
-const noise_margin = 30
+// A level within this of the bottom isn't clear of it.
+const bottom_margin = 30
 
 // A decay lingers at a level if each decibel near it takes over this much of the time that the
 // others do.
 const lingering_percent = 180
 const near_margin = 80
 
-// Returns how far a decay climbs back, in at least two of its thirds, on its way down to the noise.
-// Returns none if that's too little for it to be ragged.
-pub fn swing_if_ragged(later: [Point], noise: Level) -> Int? {
-  decay = down_to(later, noise)
+// Returns how far a decay climbs back, in at least two of its thirds, on its way down to the
+// bottom. Returns none if that's too little for it to be ragged.
+pub fn swing_if_ragged(later: [Point], bottom: Level) -> Int? {
+  decay = down_to(later, bottom)
   swing = median(List.filled_by(3, third => {
     largest_climb(decay[decay.size * third / 3..decay.size * (third + 1) / 3])
   }))
@@ -36,14 +39,14 @@ fn largest_climb(points: [Point]) -> Int {
   climb
 }
 
-pub fn is_clear_of(level: Level, noise: Level) -> Bool { level - noise > noise_margin }
+pub fn is_clear_of(level: Level, bottom: Level) -> Bool { level - bottom > bottom_margin }
 
-// Returns the points before a decay is in the noise, which is once no more than a third of its
-// levels are clear of it. So a dip doesn't end the decay, and the noise's peaks don't prolong it.
-fn down_to(later: [Point], noise: Level) -> [Point] {
+// Returns the points before a decay is at the bottom, which is once no more than a third of its
+// levels are clear of it. So a dip doesn't end the decay, and later peaks don't prolong it.
+fn down_to(later: [Point], bottom: Level) -> [Point] {
   var end: Size = 0, score = 0, best_score = 0
   for at, point in later {
-    score += if is_clear_of(point.level, noise) { 2 } else { -1 }
+    score += if is_clear_of(point.level, bottom) { 2 } else { -1 }
     if score > best_score {
       end = at + 1
       best_score = score
@@ -53,15 +56,15 @@ fn down_to(later: [Point], noise: Level) -> [Point] {
   later[..end]
 }
 
-// Returns the loudest of the pauses at which the decay lingers on its way down to the noise.
-pub fn lingering_level(later: [Point], cutoff: Cutoff, pauses: [Level], noise: Level) -> Level? {
-  decay = down_to(later, noise)
+// Returns the loudest of the pauses at which the decay lingers on its way down to the bottom.
+pub fn lingering_level(later: [Point], cutoff: Cutoff, pauses: [Level], bottom: Level) -> Level? {
+  decay = down_to(later, bottom)
   levels = decay.map(point => point.level).sorted()
-  fall = cutoff.steady_level - noise - noise_margin
-  found = pauses.filter(pause => is_clear_of(pause, noise) and lingers_at(pause, levels, fall))
+  fall = cutoff.steady_level - bottom - bottom_margin
+  found = pauses.filter(pause => is_clear_of(pause, bottom) and lingers_at(pause, levels, fall))
   loudest = try found.max()
 
-  // A long noise can hide a shorter, louder one, so the way down to it is searched too.
+  // A long floor can hide a shorter, louder one, so the way down to it is searched too.
   lingering_level(decay, cutoff, pauses, loudest) else loudest
 }
 

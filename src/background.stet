@@ -1,12 +1,12 @@
-// Measures a band's background noise.
+// Measures a band's background, which is the level of its last tenth.
 import ./curve { Point, mean_by_energy }
 import ./levels { Level }
 
 // In tenths of a decibel.
 const least_drop_into_padding = 100
 
-// Leaves out silence that was added after the recording stopped, which would pass for very low
-// noise. That's one unchanging level at the end, which the curve only ever reaches by a sudden
+// Leaves out silence that was added after the recording stopped, which would pass for a very low
+// background. That's one unchanging level at the end, which the curve only ever reaches by a sudden
 // drop. A drop across a gap may have been sudden, so it counts as one, which errs toward rejection.
 pub fn without_padding(levels: [Level?]) -> [Level?] {
   claim result.size <= levels.size and result == levels[..result.size]
@@ -43,7 +43,7 @@ pub fn without_padding(levels: [Level?]) -> [Level?] {
 //
 // If the record ends while the sound is still fading, this is too high, which errs toward
 // rejection.
-pub fn background_noise(points: [Point], length: Size) -> Level? {
+pub fn find_background(points: [Point], length: Size) -> Level? {
   require length >= 10
 
   tail = points.last_items(length / 10)

@@ -1,29 +1,29 @@
 import ./curve { surviving_points }
 
 // A band of 30 levels, which is at 90 dB until this ending.
-fn noise_of(ending: [Level?]) -> Level? {
+fn background_of(ending: [Level?]) -> Level? {
   loud: List<Level?> = List.filled(30 - ending.size, 900)
-  background_noise(surviving_points(loud + ending), 30)
+  find_background(surviving_points(loud + ending), 30)
 }
 
-test "steady noise is measured exactly" (level: Level) {
-  expect noise_of([level, level, level]) == level
+test "a steady background is measured exactly" (level: Level) {
+  expect background_of([level, level, level]) == level
 }
 
-test "noise is averaged by energy" { expect noise_of([200, 300, 200]) == 260 }
+test "the background is averaged by energy" { expect background_of([200, 300, 200]) == 260 }
 
 test "earlier levels make up for lost ones, but only within the last third" {
   quiet: List<Level?> = [300, 300, 300]
-  expect noise_of(quiet + List.filled(7, none)) == 300
-  expect noise_of(quiet + List.filled(8, none)) is none
-  expect noise_of(List.filled(30, none)) is none
+  expect background_of(quiet + List.filled(7, none)) == 300
+  expect background_of(quiet + List.filled(8, none)) is none
+  expect background_of(List.filled(30, none)) is none
 }
 
-test "the noise is that of the last tenth, no more and no less" {
+test "the background is the level of the last tenth, no more and no less" {
   var levels: List<Level?> = List.filled(100, 200)
   levels[89] = 900
   levels[90] = 300
-  expect background_noise(surviving_points(levels), 100) == 228
+  expect find_background(surviving_points(levels), 100) == 228
 }
 
 test "padding starts with a drop of 10 dB or more" {
@@ -41,7 +41,7 @@ test "a drop across a gap starts padding too" {
   expect without_padding([399, none, 300, 300]) == [399, none, 300, 300]
 }
 
-test "a flat ending is noise only if the curve has come to its level gradually" {
+test "a flat ending is the background only if the curve has come to its level gradually" {
   expect without_padding([301, 300, 900, 300]) == [301, 300, 900, 300]
   expect without_padding([0, 900, 0, 600, 0, 0]) == [0, 900, 0, 600]
 }
