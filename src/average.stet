@@ -1,11 +1,11 @@
 // Combines repeated measurements of a room, band by band.
 part proofs/average
 
+import ./background { without_padding }
 import ./curve { median }
 import ./decay { Analysis, Rejection, Verdict, analyze }
 import ./levels { Level }
 import ./mean { Curve, mean_curve, mean_ignores_order }
-import ./background { without_padding }
 import ./proofs/order { permutation_filter_map }
 import ./record { Record }
 

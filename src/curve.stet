@@ -1,6 +1,9 @@
 // The levels of a band that survived, and the measures that are taken of them.
 import ./levels { Level }
 
+// A level that's further than this from its smoothed one is a click or a dropout.
+const outlier_margin = 30
+
 // `smoothed` is the median of the five surviving levels around this one, which a click or a dropout
 // of one or two levels doesn't move. It's for finding the parts of a curve, and no estimate is
 // fitted to it.
@@ -46,6 +49,12 @@ pub spec fn surviving_count(levels: [Level?]) -> Int { levels.count(level => lev
 // At either end this shifts inward, since a click could be the median of fewer than five.
 fn five_around(levels: [Level], at: Size) -> [Level] {
   levels.first_items(max(at + 3, 5)).last_items(5)
+}
+
+// Takes out a click or a dropout, which could pull a corner, or pass for a steady level or a swing.
+pub fn without_outlier(point: Point) -> Point {
+  is_outlier = (point.level - point.smoothed).abs() > outlier_margin
+  if is_outlier { Point { ..point, level: point.smoothed } } else { point }
 }
 
 // Of two middle values, this is the lower.

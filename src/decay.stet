@@ -3,12 +3,14 @@
 //
 // A band's background is the level of its last tenth, and its floor is the level at which its decay
 // stops. Its noise, which is reported and limits its range, is the higher of the two.
+import ./background { find_background, without_padding }
 import ./curve { Line, Point, crossing, falls_faster, fit_line, surviving_count, surviving_points }
-import ./cutoff { Cutoff, find_source, is_followed_by_louder, stays_away }
+import ./cutoff { Cutoff }
 import ./fades { Track }
 import ./floor { find_floor }
 import ./levels { Level }
-import ./background as noise { find_background, without_padding }
+import ./sound { stays_away }
+import ./source { find_source, is_followed_by_louder }
 
 // As in ISO 3382, a stretch starts 5 dB below the steady level, and ends 10 dB or more above the
 // noise.

@@ -2,8 +2,8 @@
 //
 // A decay is followed down to a `bottom`. That's the band's background, or else a floor that has
 // been found above it.
-import ./curve { Point, median }
-import ./cutoff { Cutoff, without_outlier }
+import ./curve { Point, median, without_outlier }
+import ./cutoff { Cutoff }
 import ./levels { Level }
 
 // A decay that climbs back this far, in two or more of its thirds, is ragged.
