@@ -6,11 +6,11 @@
 import ./background { find_background, without_padding }
 import ./curve { Line, Point, crossing, falls_faster, fit_line, surviving_count, surviving_points }
 import ./cutoff { Cutoff }
-import ./fades { Track }
 import ./floor { find_floor }
 import ./levels { Level }
 import ./sound { stays_away }
 import ./source { find_source, is_followed_by_louder }
+import ./track { Track }
 
 // As in ISO 3382, a stretch starts 5 dB below the steady level, and ends 10 dB or more above the
 // noise.

@@ -1,6 +1,6 @@
 import ./curve { surviving_points }
 import ./rooms { Room }
-import ./source { cutoff_of, find_source, track_of }
+import ./source { cutoff_of, track_of }
 
 test "a clean cutoff is found exactly, however long the source was on" {
   source_on = each(0, 250)
@@ -77,10 +77,10 @@ test "a gap counts toward a break, unless the sound may have come back in it" {
 
 // The room is 20 dB down at 200, so it hasn't faded. The second sound stops dead.
 test "a sound has to stay out of a dip for a quarter of a second to be back from it" {
-  (source_off, back) = each((249, Size.of(200)), (248, none))
+  (source_off, back) = each((249, Position.of(200)), (248, none))
   second = Room { seconds: 0.001, steady_db: 88.0, source_on: 200, source_off }
-  cutoff = Cutoff { index: 100, steady_level: 900 }
-  sound = Sound { cutoff, start: 0, length: 100, corner: 100, faded: source_off + 1, scatter: 0 }
+  faded = Position(source_off + 1)
+  sound = Sound { onset: 0, corner: 100, faded, steady_level: 900, scatter: 0, on_us: 500_000 }
   expect sound.end_of_dip(track_of(surviving_points(Room {}.levels_over(second)))) == back
 }
 
@@ -102,7 +102,7 @@ test "a bump or a dropout doesn't change the steady level" {
 test "a sound fades from its steady level if its peak is over 3 dB above that" {
   (peak, faded) = each((Level(930), 211), (931, 226))
   points = surviving_points(Room {}.levels_with(10, 13, peak))
-  expect find_source(track_of(points))?.faded == faded
+  expect sound_at(track_of(points), 10)?.faded == Position(faded)
 }
 
 test "a bang while the source is on isn't its cutoff" {

@@ -1,22 +1,34 @@
 // Chooses which of a band's sounds is the source. Levels are in tenths of a decibel.
 import ./curve { Point, is_in_order }
 import ./cutoff { Cutoff }
-import ./fades { Track, return_margin }
-import ./sound { Sound, sound_at }
+import ./sound { Sound, is_last_fall, sound_at }
+import ./track { Track, return_margin }
 
-// Returns the loudest sound that isn't a knock, or none if no sound stands out and then fades.
-pub fn find_source(track: Track) -> Sound? {
+// `start` is the index at which the source came on, or the first of a gap that it comes out of.
+pub data Source { start: Size, cutoff: Cutoff }
+
+// Returns none if no sound stands out and then fades. The search works in the track's positions,
+// and this turns its answer into the record's indexes.
+pub fn find_source(track: Track) -> Source? {
+  claim if result is some(found) { may_be_measured(track, found.cutoff) }
+
+  sound = try choose_sound(track)
+  Source { start: track.earliest_index(sound.onset), cutoff: sound.cutoff(track) }
+}
+
+// Returns the loudest sound that isn't a knock.
+fn choose_sound(track: Track) -> Sound? {
   claim if result is some(found) {
-    found.has_ended(track) or is_followed_by_louder(track.points, found.cutoff)
+    found.is_within(track) and may_be_measured(track, found.cutoff(track))
   }
 
-  peak_at = try track.points.find_max_by(point => point.smoothed)
-  loudest = try sound_at(track, peak_at)
-  if loudest.is_long(track.interval_us) { return loudest }
+  peak = try track.peak()
+  loudest = try sound_at(track, peak)
+  if loudest.is_long() { return loudest }
 
-  halfway = (Int(track.points[peak_at].smoothed) + track.background).floor_div(2)
+  halfway = (Int(track.point(peak).smoothed) + track.background).floor_div(2)
   long = loudest_long_sound(track, halfway) else return loudest
-  if long.cutoff.steady_level <= halfway { return loudest }
+  if long.steady_level <= halfway { return loudest }
   without_knock(track, long, loudest) else long
 }
 
@@ -24,38 +36,40 @@ pub fn find_source(track: Track) -> Sound? {
 // knock is too loud to be the source, and falls too fast for the fall before it to be a dropout.
 fn without_knock(track: Track, long: Sound, knock: Sound) -> Sound? {
   claim if result is some(found) and is_in_order(track.points) {
-    is_followed_by_louder(track.points, found.cutoff)
+    found.is_within(track) and is_followed_by_louder(track.points, found.cutoff(track))
   }
 
-  onset = knock.onset(track)
-  if not (onset <= long.corner < knock.faded) { return none }
+  if not (knock.onset <= long.corner < knock.faded) { return none }
 
-  earlier = Track { ..track, points: track.points[..onset] }
-  peak_at = try earlier.points.find_max_by(point => point.smoothed)
-  knock_peak = try track.points[onset..knock.faded].max_by(point => point.smoothed)
-  if knock_peak.smoothed - earlier.points[peak_at].smoothed <= return_margin { return none }
+  earlier = track.before(knock.onset)
+  peak = try earlier.peak()
+  knock_peak = try track.span(knock.onset, knock.faded - 1).max_by(point => point.smoothed)
+  if knock_peak.smoothed - earlier.point(peak).smoothed <= return_margin { return none }
 
-  sound = try sound_at(earlier, peak_at)
+  sound = try sound_at(earlier, peak)
   is_slower = sound.fall_us(track) > knock.fall_us(track)
-  if sound.is_long(track.interval_us) and is_slower { sound } else { none }
+  if sound.is_long() and is_slower { sound } else { none }
 }
 
 // Tries the sounds that peak above `least`, loudest first, until one is long or never fades.
 fn loudest_long_sound(track: Track, least: Int) -> Sound? {
   claim if result is some(found) { found.has_ended(track) }
 
-  points = track.points
-  peaks = List.filled_by(points.size, at => at).filter(at => points[at].smoothed > least)
-  var is_tried = List.filled(points.size, false)
-  for peak_at in peaks.sorted_by(at => -points[at].smoothed) {
-    if is_tried[peak_at] { continue }
-    sound = try sound_at(track, peak_at)
-    if sound.is_long(track.interval_us) { return sound }
+  var is_tried = List.filled(track.points.size, false)
+  for peak in track.all_above(least) {
+    if is_tried[Int(peak)] { continue }
+    sound = try sound_at(track, peak)
+    if sound.is_long() { return sound }
 
-    for at in min(sound.onset(track), peak_at)..sound.faded { is_tried[at] = true }
+    for at in Int(min(sound.onset, peak))..Int(sound.faded) { is_tried[at] = true }
   }
 
   none
+}
+
+// The sound doesn't come back after this cutoff, though a much louder knock may follow it.
+spec fn may_be_measured(track: Track, cutoff: Cutoff) -> Bool {
+  is_last_fall(track, cutoff) or is_followed_by_louder(track.points, cutoff)
 }
 
 // Something after this cutoff is over 5 dB louder than everything up to it.
