@@ -114,9 +114,6 @@ fn shared_reason(verdicts: [Verdict]) -> Rejection? {
   if verdicts.all(verdict => verdict == :rejected(reason)) { reason } else { none }
 }
 
-// Says why a band has no usable curve, given the reason that all its records share, if any.
-pub fn unusable_message(reason: Rejection?) -> Text { reason?.message else "no curve is usable" }
-
 // Returns the sample standard deviation of the estimates, if there are two or more.
 fn spread_of(verdicts: [Verdict]) -> F64? {
   var times = verdicts.filter_map(verdict => verdict.seconds())

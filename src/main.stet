@@ -93,20 +93,24 @@ fn report_all(files: [cli.File], options: Options) -> u8 {
   // No file is left out while there's somewhere to print it.
   claim print_file.calls.size == files.size or print_file returned :output_lost
 
-  var worst = Outcome.intact.code
-  var pending_header: Text = sheet.report_header  // This waits for a file that isn't refused.
+  var worst = Outcome.intact.code, has_printed = false
   for file in files {
     title = printf.replace_control_chars("{file}")
-    outcome = print_file(file, :to_report, record => {
-      if not options.csv { return "{title}\n{report(record)}\n" }
-      replace(edit pending_header, "") + sheet.report_lines(title, record)
-    })
-
+    is_first = not has_printed
+    outcome = print_file(file, :to_report, record => report_text(title, record, options, is_first))
+    if outcome is :intact | :damaged { has_printed = true }
     worst = max(worst, outcome.code)
     if outcome is :output_lost { break }
   }
 
   worst
+}
+
+// A sheet's header comes with the first record that's printed, so refused files alone get none.
+fn report_text(title: Str, record: Record, options: Options, is_first: Bool) -> Text {
+  if not options.csv { return "{title}\n{report(record)}\n" }
+  lines = sheet.report_lines(title, record)
+  if is_first { sheet.report_header + lines } else { lines }
 }
 
 fn average_all(files: Files, options: Options) -> u8 {

@@ -1,23 +1,46 @@
 // Shows the estimates and rejected bands of a record, or of an average of several, as a table.
 import unicode { Align }
-import ./average { Average, average, average_ignores_order, unusable_message }
-import ./decay { Verdict, analyze }
+import ./average { Average, average, average_ignores_order }
+import ./decay { analyze }
+import ./finding { Finding, seconds_text }
 import ./record { Band, Record }
 
-table Column | title: Str | align: Align {
-  frequency  | "Hz"       | :right
-  lost       | "lost"     | :right
-  cutoff     | "cutoff s" | :right
-  noise      | "noise dB" | :right
-  range      | "range dB" | :right
-  decay_time | "T60 s"    | :right
-  basis      | "basis"    | :left
+pub table Column | title: Str | align: Align {
+  frequency      | "Hz"       | :right
+  used           | "used"     | :right
+  lost           | "lost"     | :right
+  cutoff         | "cutoff s" | :right
+  noise          | "noise dB" | :right
+  range          | "range dB" | :right
+  decay_time     | "T60 s"    | :right
+  spread         | "spread s" | :right
+  basis          | "basis"    | :left
 }
 
-const unknown = "-"
+const report_columns: List<Column> = [
+  :frequency,
+  :lost,
+  :cutoff,
+  :noise,
+  :range,
+  :decay_time,
+  :basis,
+]
+
+const average_columns: List<Column> = [
+  :frequency,
+  :used,
+  :lost,
+  :cutoff,
+  :noise,
+  :range,
+  :decay_time,
+  :spread,
+  :basis,
+]
 
 pub fn report(record: Record) -> Text {
-  unicode.format_table(rows(record), Column.all.map(column => column.align))
+  unicode.format_table(rows(record), report_columns.map(column => column.align))
 }
 
 fn rows(record: Record) -> List<List<Text>> {
@@ -26,13 +49,13 @@ fn rows(record: Record) -> List<List<Text>> {
   claim every at, band in record.bands { result[1 + at] == row(band, record.interval_us) }
 
   var lines = List<List<Text>>()
-  lines.push(Column.all.map(column => "{column.title}"))
+  lines.push(titles(report_columns))
   for band in record.bands { lines.push(row(band, record.interval_us)) }
   lines
 }
 
 pub fn row(band: Band, interval_us: u32) -> List<Text> {
-  claim result.size == 7
+  claim result.size == report_columns.size
   claim cell(result, :frequency) == "{band.hz}"
   claim cell(result, :lost) == "{band.levels.count(level => level is none)}"
 
@@ -48,23 +71,11 @@ pub fn row(band: Band, interval_us: u32) -> List<Text> {
     cell(result, :basis).ends_with(", curved: T20 {seconds.to_fixed(3)}")
   }
 
-  found = analyze(band.levels, interval_us)
-  Column.all.map(column => match column {
-    :frequency => "{band.hz}"
-    :lost => "{band.lost_count()}"
-    :cutoff => found.cutoff.map(cutoff => time_of(cutoff.index, interval_us)) else unknown
-    :noise => found.noise.map(noise => decibels(noise)) else unknown
-    :range => found.range().map(decibels) else unknown
-    :decay_time => decay_time(found.verdict)
-    :basis => basis(found.verdict, interval_us) + mark(found.curved_t20)
-  })
+  cells_of(Finding.of_band(band, interval_us), report_columns, interval_us)
 }
 
-spec fn cell(cells: [Text], column: Column) -> Str { cells.get(Int(column)) else "" }
-
 pub fn report_average(records: [Record]) -> Text {
-  alignments = widened(Column.all.map(column => column.align), used: :right, spread: :right)
-  unicode.format_table(average_rows(records), alignments)
+  unicode.format_table(average_rows(records), average_columns.map(column => column.align))
 }
 
 // The order of the files never changes the table.
@@ -80,14 +91,14 @@ pub proof fn table_ignores_order(records: [Record], shuffled: [Record]) {
 
 fn average_rows(records: [Record]) -> List<List<Text>> {
   // No band is left out, and each row is its own band's.
-  claim result.size == 1 + records[0].bands.size and result[0] == average_titles()
+  claim result.size == 1 + records[0].bands.size and result[0] == titles(average_columns)
   claim every at, band in records[0].bands {
     result[1 + at] == average_row(band.hz, average(records)[at], records[0].interval_us)
   }
 
   first = records[0]
   var lines = List<List<Text>>()
-  lines.push(average_titles())
+  lines.push(titles(average_columns))
   for at, combined in average(records) {
     lines.push(average_row(first.bands[at].hz, combined, first.interval_us))
   }
@@ -95,71 +106,75 @@ fn average_rows(records: [Record]) -> List<List<Text>> {
   lines
 }
 
-fn average_titles() -> List<Text> {
-  widened(Column.all.map(column => "{column.title}"), used: "used", spread: "spread s")
-}
-
 pub fn average_row(hz: u16, combined: Average, interval_us: u32) -> List<Text> {
-  claim result.size == 9
+  claim result.size == average_columns.size
 
   // Apart from `used` and `spread s`, a mean has just the row that `report` would give it.
-  claim if combined is :mean(mean) {
-    result[1] == "{mean.used}"
-      and result[..1] + result[2..7] + result[8..]
-        == row(Band { hz, levels: mean.levels }, interval_us)
+  claim if combined is :mean(mean) { average_cell(result, :used) == "{mean.used}" }
+  claim if combined is :mean(mean)
+      and row(Band { hz, levels: mean.levels }, interval_us) returns reported {
+    every column in report_columns { average_cell(result, column) == cell(reported, column) }
   }
 
   claim if combined is :unusable(_) {
-    result[0] == "{hz}"
-      and result[1] == "0"
-      and result[8].starts_with("rejected: ")
-      and every figure in result[2..8] { figure == "-" }
-  }
-
-  match combined {
-    :mean(mean) => {
-      cells = row(Band { hz, levels: mean.levels }, interval_us)
-      widened(cells, used: "{mean.used}", spread: mean.spread?.to_fixed(3) else unknown)
-    }
-    :unusable(reason) => {
-      cells: List<Text> = Column.all.map(column => match column {
-        :frequency => "{hz}"
-        :basis => "rejected: {unusable_message(reason)}"
-        else => unknown
-      })
-
-      widened(cells, used: "0", spread: unknown)
+    every column in average_columns {
+      shown = average_cell(result, column)
+      match column {
+        :frequency => shown == "{hz}"
+        :used => shown == "0"
+        :basis => shown.starts_with("rejected: ")
+        else => shown == "-"
+      }
     }
   }
+
+  cells_of(Finding.of_average(hz, combined, interval_us), average_columns, interval_us)
 }
 
-// Adds an average's two columns to a report's.
-fn widened<T>(take cells: List<T>, take used: T, take spread: T) -> List<T> {
-  cells.insert(Int(Column.decay_time) + 1, spread)
-  cells.insert(Int(Column.frequency) + 1, used)
-  cells
+fn titles(columns: [Column]) -> List<Text> { columns.map(column => "{column.title}") }
+
+fn cells_of(found: Finding, columns: [Column], interval_us: u32) -> List<Text> {
+  columns.map(column => column.text_of(found, interval_us) else "-")
 }
 
-fn decay_time(verdict: Verdict) -> Text {
-  if verdict is :estimated(estimate) { estimate.seconds.to_fixed(3) } else { unknown }
-}
-
-fn basis(verdict: Verdict, interval_us: u32) -> Text {
-  match verdict {
-    :estimated(estimate) => {
-      stretch = "{time_of(estimate.first, interval_us)}-{time_of(estimate.last, interval_us)} s"
-      "{estimate.method.label} over {stretch}, r2 {estimate.r_squared.to_fixed(3)}"
-    }
-    :rejected(reason) => "rejected: {reason.message}"
+fn Column.text_of(self, found: Finding, interval_us: u32) -> Text? {
+  match self {
+    :frequency => found.hz
+    :used => found.used
+    :lost => found.lost
+    :cutoff => time_of(try found.analysis?.cutoff?.index, interval_us)
+    :noise => decibels(try found.analysis?.noise)
+    :range => decibels(try found.analysis?.range())
+    :decay_time => found.time
+    :spread => found.spread
+    :basis => basis(found, interval_us)
   }
 }
 
-fn mark(curved_t20: F64?) -> Text {
-  if curved_t20 is some(seconds) { ", curved: T20 {seconds.to_fixed(3)}" } else { "" }
+fn basis(found: Finding, interval_us: u32) -> Text {
+  some(:estimated(estimate)) = found.analysis?.verdict else {
+    reason = found.note else panic("a band with no time has a reason")
+    return "rejected: {reason}"
+  }
+
+  stretch = "{time_of(estimate.first, interval_us)}-{time_of(estimate.last, interval_us)} s"
+  fit = "{estimate.method.label} over {stretch}, r2 {estimate.r_squared.to_fixed(3)}"
+  if found.note is some(mark) { fit + ", {mark}" } else { fit }
 }
 
-fn time_of(index: Size, interval_us: u32) -> Text { (F64(index * interval_us) / 1e6).to_fixed(3) }
+fn time_of(index: Size, interval_us: u32) -> Text { seconds_text(F64(index * interval_us) / 1e6) }
 fn decibels(tenths: Int) -> Text { (F64(tenths) / 10.0).to_fixed(1) }
+
+// These return the cell that's under a column's title.
+pub spec fn cell(cells: [Text], column: Column) -> Str {
+  at = report_columns.find(column) else return ""
+  cells.get(at) else ""
+}
+
+pub spec fn average_cell(cells: [Text], column: Column) -> Str {
+  at = average_columns.find(column) else return ""
+  cells.get(at) else ""
+}
 
 expect [-2000, -5, 0, 349].map(decibels) == ["-200.0", "-0.5", "0.0", "34.9"]
 expect time_of(65_534, u32.max_value()) == "281466386.711"

@@ -94,7 +94,8 @@ test "a T30 is marked just when it's over 10% longer than the T20" (first: Step,
       levels.push(level)
     }
 
-    shown = row(Band { hz: 500, levels: levels.map(tenths => Level.of(tenths)) }, 50_000)[6]
+    cells = row(Band { hz: 500, levels: levels.map(tenths => Level.of(tenths)) }, 50_000)
+    shown = cells[report_columns.find(:basis) else panic("a report has a basis")]
     mark = shown.cut_text(", curved: T20 ").1
     if shown.starts_with("T30")
         and exact_fall(levels, 650) is some(t20)

@@ -1,15 +1,19 @@
 // Shows the times of a record, or of an average of several, as lines that a spreadsheet opens.
-import ./average { Average, average, average_ignores_order, unusable_message }
+import ./average { Average, average, average_ignores_order }
 import ./csv_line { csv_line, field_count }
 import ./decay { Analysis, analyze }
+import ./finding { Finding }
 import ./record { Band, Record }
 import ./report
 
-pub const report_header = "file,hz,lost,t60_s,method,note\n"
-pub const average_header = "hz,used,lost,t60_s,spread_s,method,note\n"
+// A column's name is its heading.
+type Column = file | hz | used | lost | t60_s | spread_s | method | note
 
-// What a sheet says of one curve. A field is empty where there's nothing to say.
-data Finding { lost: Text, time: Text = "", method: Text = "", note: Text = "" }
+const report_columns: List<Column> = [:file, :hz, :lost, :t60_s, :method, :note]
+const average_columns: List<Column> = [:hz, :used, :lost, :t60_s, :spread_s, :method, :note]
+
+pub const report_header: Text = header(report_columns)
+pub const average_header: Text = header(average_columns)
 
 // The header is left to the caller, since several files share it.
 pub fn report_lines(name: Str, record: Record) -> Text {
@@ -28,14 +32,14 @@ fn report_row(name: Str, band: Band, interval_us: u32) -> List<Text> {
   // However a file is named, its lines have as many fields as the header.
   claim field_count(csv_line(result)) == field_count(report_header)
 
-  claim result[0] == name and result[1] == "{band.hz}"
-  claim warns_of(result[5], analyze(band.levels, interval_us))
+  claim field(result, :file) == name and field(result, :hz) == "{band.hz}"
+  claim warns_of(field(result, :note), analyze(band.levels, interval_us))
   claim if report.row(band, interval_us) returns cells {
-    times_agree(result[3], cells[5], analyze(band.levels, interval_us))
+    in_table = report.cell(cells, :decay_time)
+    times_agree(field(result, :t60_s), in_table, analyze(band.levels, interval_us))
   }
 
-  found = finding(band, interval_us)
-  [name, "{band.hz}", found.lost, found.time, found.method, found.note]
+  fields_of(Finding.of_band(band, interval_us), report_columns, name)
 }
 
 pub fn average_lines(records: [Record]) -> Text { average_rows(records).map(csv_line).join("") }
@@ -67,41 +71,52 @@ fn average_rows(records: [Record]) -> List<List<Text>> {
 
 fn average_row(hz: u16, combined: Average, interval_us: u32) -> List<Text> {
   claim field_count(csv_line(result)) == field_count(average_header)
-  claim result[0] == "{hz}"
+  claim average_field(result, :hz) == "{hz}"
   claim match combined {
-    :mean(mean) => warns_of(result[6], analyze(mean.levels, interval_us))
-    :unusable(_) => result[6] != ""
+    :mean(mean) => warns_of(average_field(result, :note), analyze(mean.levels, interval_us))
+    :unusable(_) => average_field(result, :note) != ""
   }
 
   claim if report.average_row(hz, combined, interval_us) returns cells {
+    in_sheet = average_field(result, :t60_s)
+    in_table = report.average_cell(cells, :decay_time)
     match combined {
-      :mean(mean) => times_agree(result[3], cells[6], analyze(mean.levels, interval_us))
-      :unusable(_) => result[3] == "" and cells[6] == "-"
+      :mean(mean) => times_agree(in_sheet, in_table, analyze(mean.levels, interval_us))
+      :unusable(_) => in_sheet == "" and in_table == "-"
     }
   }
 
-  match combined {
-    :mean(mean) => {
-      found = finding(Band { hz, levels: mean.levels }, interval_us)
-      spread = mean.spread?.to_fixed(3) else ""
-      ["{hz}", "{mean.used}", found.lost, found.time, spread, found.method, found.note]
-    }
-    :unusable(reason) => ["{hz}", "0", "", "", "", "", unusable_message(reason)]
+  fields_of(Finding.of_average(hz, combined, interval_us), average_columns)
+}
+
+fn header(columns: [Column]) -> Text { csv_line(columns.map(column => "{column.name}")) }
+
+fn fields_of(found: Finding, columns: [Column], file: Str? = none) -> List<Text> {
+  columns.map(column => column.text_of(found, file) else "")
+}
+
+fn Column.text_of(self, found: Finding, file: Str?) -> Text? {
+  match self {
+    :file => file
+    :hz => found.hz
+    :used => found.used
+    :lost => found.lost
+    :t60_s => found.time
+    :spread_s => found.spread
+    :method => found.method
+    :note => found.note
   }
 }
 
-fn finding(band: Band, interval_us: u32) -> Finding {
-  analysis = analyze(band.levels, interval_us)
-  lost = "{band.lost_count()}"
-  match analysis.verdict {
-    :estimated(estimate) => Finding {
-      lost,
-      time: estimate.seconds.to_fixed(3),
-      method: estimate.method.label,
-      note: analysis.curved_t20.map(seconds => "curved: T20 {seconds.to_fixed(3)}") else "",
-    }
-    :rejected(reason) => Finding { lost, note: reason.message }
-  }
+// These return the field that's under a column's heading.
+spec fn field(fields: [Text], column: Column) -> Str {
+  at = report_columns.find(column) else return ""
+  fields.get(at) else ""
+}
+
+spec fn average_field(fields: [Text], column: Column) -> Str {
+  at = average_columns.find(column) else return ""
+  fields.get(at) else ""
 }
 
 // Each time in the sheet is the table's, and a band with none in the table has none in the sheet.
