@@ -1,4 +1,5 @@
 import ./curve { surviving_points }
+import ./rooms { with_gap }
 
 test "a decay's pace is that of its first 20 dB, or of their second half if that's slower" {
   cutoff = Cutoff { index: 0, steady_level: 900 }
@@ -11,9 +12,6 @@ test "a decay's pace is that of its first 20 dB, or of their second half if that
 // A band with a gap within 5 levels of its cutoff is rejected before its pace is needed.
 test "a gap doesn't change the pace of a steady fall" (offset: u8, size: u8) {
   from = 6 + Int(offset)
-  levels = List.filled_by(600, index => {
-    if from <= index < from + size { none } else { Level.of(900 - 2 * index) }
-  })
-
+  levels = with_gap(List.filled_by(600, index => Level.of(900 - 2 * index)), from, from + size)
   expect Cutoff { index: 0, steady_level: 900 }.time_to_fall(surviving_points(levels), 100) == 50
 }

@@ -1,5 +1,8 @@
 import random
-import ./rooms { Room }
+import ./rooms { Room, with_gap }
+
+// Anywhere in a room's curve, or at its end.
+type Index = Int where 0 <= it <= 1000
 
 fn verdict_on(levels: [Level?]) -> Verdict { analyze(levels, rooms.interval_us).verdict }
 
@@ -66,8 +69,8 @@ test "silence after the recording doesn't lend range to a weak band" {
 }
 
 test "damage next to the padding doesn't lend range to a weak band" {
-  var levels = Room { noise_db: 60.0 }.levels_with(310, 1000, 0)
-  for index in each(289, 309, 310)..each(310, 342) { levels[index] = none }
+  levels =
+    with_gap(Room { noise_db: 60.0 }.levels_with(310, 1000, 0), each(289, 309, 310), each(310, 342))
   reason: Rejection = if levels.has(none) { :noise_damaged } else { :too_little_range }
   expect verdict_on(levels) == :rejected(reason)
 }
@@ -81,8 +84,7 @@ test "damage hides a weak band's noise only if its very last level is lost" {
 }
 
 test "a gap from mid-decay to the padding hides the noise" {
-  var levels = Room {}.levels_with(260, 1000, 0)
-  for index in 220..260 { levels[index] = none }
+  levels = with_gap(Room {}.levels_with(260, 1000, 0), 220, 260)
   expect verdict_on(levels) is :rejected(:noise_damaged)
 }
 
@@ -121,7 +123,7 @@ test "a decay that's cut off by a long dropout isn't passed off as a T30" {
 type LoudNoise = Int where 551 <= it <= 800
 type Drop = Int where 10 <= it <= 1000
 
-// NOTES.md gives the endings that can't be told from the noise, or from more of the decay.
+// README.md's limits give the endings that can't be told from the noise, or from more of the decay.
 test "no quieter ending gives a weak band an estimate" (noise: LoudNoise, from: Index, drop: Drop) {
   room = Room { seconds: each(1.5, 0.3), noise_db: F64(noise) / 10.0 }
   start = if drop < 200 { max(from, 400) } else { from }
@@ -424,14 +426,13 @@ test "a gap only counts against a short sound that it touches" {
 
 test "what survives of a sound counts from before its dropouts" {
   room = Room { source_off: 400 }
-  var levels = room.levels_with(350, 360, 300)
-  levels[380] = none
+  levels = with_gap(room.levels_with(350, 360, 300), 380, 381)
   expect verdict_on(levels) == verdict_on(room.levels())
 }
 
 test "a knock isn't measured in place of a source that was lost" {
-  var levels = Room {}.levels_over(Room { steady_db: 98.0, source_on: 500, source_off: 505 })
-  for index in 0..each(90, 150) { levels[index] = none }
+  knock = Room { steady_db: 98.0, source_on: 500, source_off: 505 }
+  levels = with_gap(Room {}.levels_over(knock), 0, each(90, 150))
   expect verdict_on(levels) is :rejected(:cutoff_damaged)
 }
 
@@ -444,11 +445,9 @@ test "heavy damage shortens the stretch, or rejects the band" {
 
 // T30's stretch has 150 levels, and T20's has 100.
 test "a third of a stretch may be lost, and no more" {
-  var levels = Room {}.levels_with(226, 275, none)
-  levels[150] = none
-  expect estimate_of(levels).method == :t30
-  levels[151] = none
-  expect estimate_of(levels).method == :t20
+  levels = Room {}.levels_with(226, 275, none)
+  expect estimate_of(with_gap(levels, 150, 151)).method == :t30
+  expect estimate_of(with_gap(levels, 150, 152)).method == :t20
 
   noisy = Room { noise_db: 45.1 }
   expect estimate_of(noisy.levels_with(150, 183, none)) is Estimate { first: 125, last: 224, .. }
@@ -462,13 +461,11 @@ test "all of a gap at either end of a stretch counts as lost from it" {
   expect estimate_of(Room {}.levels_with(275, 351, none)).method == :t20
 }
 
-type Index = Int where 0 <= it <= 1000
-
 test "no gaps lead to a wrong estimate" (gaps: List<(Index, u8)>) {
   room = Room {}
   var levels = room.levels()
   for (from, size) in gaps {
-    for index in from..min(from + size, levels.size) { levels[index] = none }
+    levels = with_gap(levels, from, from + size)
     if verdict_on(levels) is :estimated(estimate) { expect estimate.percent_off(room) < 1.0 }
   }
 }
@@ -493,7 +490,7 @@ test "no gaps in a decay are taken for its noise" (gaps: List<(u8, u8)>, seed: u
   var levels = room.levels()
   for (offset, size) in gaps {
     from = 106 + Int(offset)
-    for index in from..from + size { levels[index] = none }
+    levels = with_gap(levels, from, from + size)
     found = analyze(levels, rooms.interval_us)
     expect found.noise is some(noise) and F64((noise - 300).abs()) <= 10.0 * room.ripple_db
     expect found.verdict is not :rejected(:too_little_range)
@@ -503,7 +500,7 @@ test "no gaps in a decay are taken for its noise" (gaps: List<(u8, u8)>, seed: u
 test "no gaps give a weak band an estimate" (gaps: List<(Index, u8)>, padded_from: Index) {
   var levels = Room { noise_db: 55.1 }.levels_with(padded_from, 1000, 0)
   for (from, size) in gaps {
-    for index in from..min(from + size, levels.size) { levels[index] = none }
+    levels = with_gap(levels, from, from + size)
     expect verdict_on(levels) is :rejected(_)
   }
 }

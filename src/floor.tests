@@ -1,5 +1,5 @@
 import ./curve { surviving_points }
-import ./rooms { Room }
+import ./rooms { Room, with_gap }
 
 // Unless it's given another time, a room fades by 0.2 dB at each index after 100. So its blocks
 // have 50 levels, and start at 101.
@@ -46,14 +46,12 @@ test "a break is a drop of 10 dB more than twice the room's own" {
   expect floor_with_last_block(497) is none
 
   (level, expected) = each((Level(460), Level.of(600)), (461, none))
-  var levels = Room { length: 301 }.levels_with(251, 301, level)
-  for index in 251..260 { levels[index] = none }
+  levels = with_gap(Room { length: 301 }.levels_with(251, 301, level), 251, 260)
   expect floor_of(levels) == expected
 }
 
 test "a gap that ends 20 dB down doesn't excuse a drop that's too sudden" {
-  var levels = Room {}.levels_with(190, 1000, 300)
-  for index in 190..200 { levels[index] = none }
+  levels = with_gap(Room {}.levels_with(190, 1000, 300), 190, 200)
   expect floor_of(levels) == 722
 }
 

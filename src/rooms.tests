@@ -18,11 +18,8 @@ pub data Room {
 
 pub fn Room.levels(self) -> List<Level?> { @levels_from(index => @sound_at(index)) }
 
-// Returns the levels with those in from..to replaced.
 pub fn Room.levels_with(self, from: Int, to: Int, replacement: Level?) -> List<Level?> {
-  var levels = @levels()
-  for index in from..to { levels[index] = replacement }
-  levels
+  with_level(@levels(), from, to, replacement)
 }
 
 // Returns the levels with another sound heard over them.
@@ -46,3 +43,15 @@ fn Room.levels_from(self, sound_at: fn(Int) -> F64) -> List<Level?> {
 }
 
 fn energy(db: F64) -> F64 { F64(10).pow(db / 10.0) }
+
+// Returns the levels with those in from..to replaced.
+pub fn with_level(take levels: List<Level?>, from: Int, to: Int, level: Level?) -> List<Level?> {
+  for index in from..to { levels[index] = level }
+  levels
+}
+
+// Returns the levels with those in from..to lost. The gap may run past their end.
+pub fn with_gap(take levels: List<Level?>, from: Int, to: Int) -> List<Level?> {
+  end = min(to, levels.size)
+  with_level(levels, from, end, none)
+}

@@ -1,5 +1,5 @@
 import ./curve { surviving_points }
-import ./rooms { Room }
+import ./rooms { Room, with_gap, with_level }
 import ./source { cutoff_of, track_of }
 
 test "a clean cutoff is found exactly, however long the source was on" {
@@ -17,9 +17,8 @@ test "a rippled sound's cutoff is found to within 50 ms and 1.5 dB" {
 }
 
 test "a slow build-up isn't part of the steady level" {
-  var levels = Room {}.levels()
+  var levels = Room {}.levels_with(90, 93, 901)
   for index in 0..45 { levels[index] = Level.of(675 + 5 * index) }
-  for index in 90..93 { levels[index] = 901 }
   expect cutoff_of(levels) == Cutoff { index: 100, steady_level: 900 }
 }
 
@@ -70,8 +69,7 @@ test "a sound comes back from any number of breaks" {
 
 test "a gap counts toward a break, unless the sound may have come back in it" {
   (gap_end, index) = each((340, 199), (350, 500))
-  var levels = Room { source_off: 500 }.levels_with(200, 350, 300)
-  for at in 220..gap_end { levels[at] = none }
+  levels = with_gap(Room { source_off: 500 }.levels_with(200, 350, 300), 220, gap_end)
   expect cutoff_of(levels)?.index == index
 }
 
@@ -134,9 +132,7 @@ test "no one or two levels move the cutoff by over 25 ms, or the steady level by
   room = Room { seconds: each(0.3, 1.5), length: 300 }
   whole = room.levels()
   for at in 0..=room.length - width {
-    var levels = copy whole
-    for index in at..at + width { levels[index] = level }
-    expect cutoff_of(levels) is some(cutoff)
+    expect cutoff_of(with_level(whole, at, at + width, level)) is some(cutoff)
       and 95 <= cutoff.index <= 105
       and 895 <= cutoff.steady_level <= 905
   }

@@ -1,6 +1,6 @@
 import ./curve { surviving_points }
 import ./levels { Level }
-import ./rooms { Room }
+import ./rooms { Room, with_level }
 
 pub fn track_of(points: [Point]) -> Track {
   Track { points, background: 300, interval_us: rooms.interval_us }
@@ -16,10 +16,8 @@ test "a click in the noise isn't taken for the source" {
 }
 
 test "nor is a click at the start of the record, or beside a gap" {
-  var levels = Room { source_on: 50 }.levels_with(600, 632, none)
   at = each(0, 598, 632)
-  levels[at] = 1100
-  levels[at + 1] = 1100
+  levels = with_level(Room { source_on: 50 }.levels_with(600, 632, none), at, at + 2, 1100)
   expect cutoff_of(levels) == Cutoff { index: 100, steady_level: 900 }
 }
 
@@ -53,8 +51,7 @@ test "a short return is only a knock if it's over 5 dB louder, and falls faster"
 
 test "a source that comes back with a pop has still come back" {
   end = each(360..397)
-  var levels = Room { source_off: 400 }.levels_with(340, end, 300)
-  for index in end..end + 4 { levels[index] = 980 }
+  levels = with_level(Room { source_off: 400 }.levels_with(340, end, 300), end, end + 4, 980)
   expect cutoff_of(levels) is some(cutoff) and cutoff.index >= end
 }
 
