@@ -1,32 +1,19 @@
 import random
 import ./decay { Estimate }
-import ./record { Band }
 import ./rooms { Room }
-
-fn record_of(curves: [List<Level?>]) -> Record {
-  bands = List.filled_by(curves.size, at => Band { hz: u16(100 + at), levels: curves[at] })
-  Record { interval_us: rooms.interval_us, bands, skipped_bytes: 0 }
-}
+import ./samples { Few, Variety, curve_rejected_as, record_of }
 
 test "a curve is used if it has an estimate, isn't straight or is too fast" {
-  usable = [Room {}.levels(), Room { ripple_db: 8.0 }.levels(), Room { seconds: 0.04 }.levels()]
+  usable_reasons: List<Rejection> = [:not_straight, :too_fast]
+  ragged = Room { ripple_db: 8.0 }.levels()
+  usable = [Room {}.levels(), ragged] + usable_reasons.map(curve_rejected_as)
   for levels in usable {
     expect average([record_of([levels])]) == [:mean(Mean { used: 1, levels, spread: none })]
   }
 
-  unusable: List<(List<Level?>, Rejection)> = [
-    (Room { length: 29 }.levels(), :too_short),
-    (Room {}.levels_with(0, 1000, none), :noise_damaged),
-    (Room { steady_db: 0.0 }.levels(), :no_decay),
-    (Room {}.levels_with(100, 101, none), :cutoff_damaged),
-    (Room { noise_db: 55.1 }.levels(), :too_little_range),
-    (Room {}.levels_with(140, 220, none), :stretch_damaged),
-  ]
-  expect unusable.size + 2 == Rejection.all.size
-
   good = record_of([usable[0]])
-  for (levels, reason) in unusable {
-    bad = record_of([levels])
+  for reason in Rejection.all.filter(other => not usable_reasons.has(other)) {
+    bad = record_of([curve_rejected_as(reason)])
     expect average([bad, bad]) == [:unusable(reason)]
     expect average([bad, good, bad]) == average([good])
   }
@@ -79,7 +66,8 @@ test "records have to have the same interval and frequencies, but not the same l
   expect find_mismatch(first, record_of([[900], [900], [900]])) == :frequencies
 }
 
-// The ticket's rules, a moment at a time. It shares only what `report` does with the real code.
+// README.md's rules for an average, a moment at a time. It shares only what `report` does with the
+// real code.
 fn model_average(records: [Record], band: Size) -> Average {
   var curves = List<Map<Int, Level?>>(), times = List<F64>(), reasons = Set<Rejection>()
   for record in records {
@@ -130,32 +118,24 @@ fn model_spread(times: [F64]) -> F64? {
   (squares / F64(2 * times.size * (times.size - 1))).sqrt()
 }
 
-// Returns a curve that may be weak, ragged, fast or padded, or have a gap.
-fn random_curve(edit rng: random.Rng, length: Size) -> List<Level?> {
-  var levels = Room {
-    seconds: 0.02 + 0.3 * rng.float(),
-    steady_db: 55.0 + 45.0 * rng.float(),
-    ripple_db: 6.0 * rng.float(),
-    seed: u64(rng.below(1000)),
-    source_off: rng.below(length - 30),
-    length,
-  }.levels()
-
-  if rng.below(3) == 0 {
-    for index in rng.below(length)..length { levels[index] = 0 }
-  }
-
-  if rng.below(3) == 0 { levels[rng.below(length)] = none }
-  levels
+// These curves may be weak, ragged, fast or padded, or have lost a level.
+const variety = Variety {
+  most_seconds: 0.32,
+  least_steady_db: 55.0,
+  most_ripple_db: 6.0,
+  padded_share: 1.0 / 3.0,
+  gap_share: 1.0 / 3.0,
+  longest_gap: 1,
 }
-
-type Few = Int where 1 <= it <= 5
 
 test "an average agrees with a slow model, in any order" (files: Few, bands: Few, seed: u64) {
   var rng = random.new(seed)
   var records = List.filled_by(files, _ => {
     length = 60 + rng.below(140)
-    record_of(List.filled_by(bands, _ => random_curve(edit rng, length)))
+    record_of(List.filled_by(bands, _ => {
+      source_off = rng.below(length - 30)
+      variety.random_curve(edit rng, length, source_off)
+    }))
   })
 
   averages = average(records)

@@ -1,22 +1,9 @@
-import ./decay { Rejection }
 import ./levels { Level }
 import ./rooms { Room }
+import ./samples { curves_of_every_verdict, record_of }
 
 test "every kind of verdict is shown, with the measures that were found" {
-  curves: List<List<Level?>> = [
-    Room {}.levels(),
-    Room {}.levels_with(230, 330, none),
-    Room { length: 29 }.levels(),
-    Room {}.levels_with(0, 1000, none),
-    Room { steady_db: 0.0 }.levels(),
-    Room {}.levels_with(100, 101, none),
-    Room { noise_db: 55.1 }.levels(),
-    Room {}.levels_with(140, 220, none),
-    Room { seconds: 0.04 }.levels(),
-    Room {}.levels_with(250, 252, 1100),
-  ]
-  expect curves.size == 2 + Rejection.all.size
-
+  curves = curves_of_every_verdict()
   bands = List.filled_by(curves.size, at => Band { hz: u16(1000 - 100 * at), levels: curves[at] })
   expect report(Record { interval_us: 10_000, bands, skipped_bytes: 0 }) == """
       Hz  lost  cutoff s  noise dB  range dB  T60 s  basis
@@ -44,11 +31,7 @@ test "an average shows how many curves it used, and their spread even if the mea
     [weak, short],
   ]
 
-  records = List.filled_by(2, file => {
-    bands = List.filled_by(pairs.size, at => Band { hz: u16(100 + at), levels: pairs[at][file] })
-    Record { interval_us: rooms.interval_us, bands, skipped_bytes: 0 }
-  })
-
+  records = List.filled_by(2, file => record_of(pairs.map(pair => pair[file])))
   expect report_average(records) == """
      Hz  used  lost  cutoff s  noise dB  range dB  T60 s  spread s  basis
     100     2     0     0.500      30.0      58.0  1.500     0.000  T30 over 0.625-1.370 s, r2 1.000

@@ -1,7 +1,7 @@
 import random
-import ./levels { Level }
 import ./report { report, report_average }
 import ./rooms { Room }
+import ./samples { Few, Variety, curves_of_every_verdict, record_of }
 
 // Copies a table's rows as a person would, keeping the figures in these columns and then the
 // method and the note from the basis, which follows the last of them.
@@ -27,60 +27,40 @@ fn expect_tables_copied(records: [Record]) {
 }
 
 test "a sheet agrees with the table for every kind of verdict" {
-  curves: List<List<Level?>> = [
-    Room {}.levels(),
-    Room { seconds: 0.8 }.levels_over(Room { seconds: 2.4, steady_db: 70.0 }),
-    Room {}.levels_with(230, 330, none),
-    Room { length: 29 }.levels(),
-    Room {}.levels_with(0, 1000, none),
-    Room { steady_db: 0.0 }.levels(),
-    Room {}.levels_with(100, 101, none),
-    Room { noise_db: 55.1 }.levels(),
-    Room {}.levels_with(140, 220, none),
-    Room { seconds: 0.04 }.levels(),
-    Room {}.levels_with(250, 252, 1100),
-  ]
+  curved = Room { seconds: 0.8 }.levels_over(Room { seconds: 2.4, steady_db: 70.0 })
 
   // The longest interval gives times of over a million seconds, and the shortest gives 0.000.
   interval_us = each(u32(1), rooms.interval_us, u32.max_value())
-  bands = curves.map(levels => Band { hz: 16_000, levels })
+  bands = (curves_of_every_verdict() + [curved]).map(levels => Band { hz: 16_000, levels })
   record = Record { interval_us, bands, skipped_bytes: 0 }
   expect report(record).contains("curved")
   expect_tables_copied([record, record])
 }
 
-// Returns a curve that may be weak, ragged, fast or curved, or have a gap.
-fn random_curve(edit rng: random.Rng) -> List<Level?> {
-  room = Room {
-    seconds: 0.02 + 0.4 * rng.float(),
-    steady_db: 60.0 + 40.0 * rng.float(),
-    ripple_db: 4.0 * rng.float(),
-    seed: u64(rng.below(1000)),
-    source_off: 20,
-    length: 200,
-  }
-
-  var levels = room.levels_over(Room { ..room, seconds: 0.8, steady_db: 80.0 * rng.float() })
-  gap = rng.below(180)
-  for index in gap..gap + rng.below(20) { levels[index] = none }
-  levels
+// These curves may be weak, ragged, fast or curved, and most have a gap.
+const variety = Variety {
+  most_seconds: 0.42,
+  least_steady_db: 60.0,
+  most_ripple_db: 4.0,
+  may_bend: true,
+  gap_share: 0.95,
+  longest_gap: 19,
 }
-
-type Few = Int where 1 <= it <= 5
 
 test "a sheet agrees with the table for any rooms" (files: Few, frequencies: [u16; 4], seed: u64) {
   var rng = random.new(seed)
   expect_tables_copied(List.filled_by(files, _ => {
-    bands = frequencies.map(hz => Band { hz, levels: random_curve(edit rng) })
+    bands = frequencies.map(hz => Band {
+      hz,
+      levels: variety.random_curve(edit rng, length: 200, source_off: 20),
+    })
+
     Record { interval_us: rooms.interval_us, bands, skipped_bytes: 0 }
   }))
 }
 
 test "a mean that's rejected keeps its spread" {
   curves = [Room {}.levels_with(130, 160, none), Room { seconds: 1.6 }.levels_with(160, 190, none)]
-  records = curves.map(levels => {
-    Record { interval_us: rooms.interval_us, bands: [Band { hz: 100, levels }], skipped_bytes: 0 }
-  })
-
+  records = curves.map(levels => record_of([levels]))
   expect average_lines(records) == "100,2,60,,0.071,,damage hides the decay\n"
 }
