@@ -1,9 +1,8 @@
 // These tests run the real main, and the real C code, on a simulated machine.
 import server/scenarios { CommandResult, run_command, start_command, write_file }
-import ./levels { Level }
+import ./commands/fades { Change, Fade, burst }
 import ./old_packer { OldPacker }
 import ./old_unpacker { OldBand, OldRecord, OldUnpacker }
-import ./record { Band }
 import ./rooms { Room }
 
 fn small_file() -> List<u8> { OldPacker.pack(5000, [500, 1000], [900, 897, 893, 3, 0, -4]) }
@@ -13,6 +12,35 @@ fn with_tool(scene: fn()) {
     write_file("small", small_file())
     scene()
   })
+}
+
+fn write_listing(name: Str, fades: [Fade], interval_us: u32 = 50_000) {
+  bands = fades.map(fade => fade.band())
+  write_file(name, list_levels(Record { interval_us, bands, skipped_bytes: 0 }))
+}
+
+// Returns the names of listings of these bands.
+fn write_listings(files: [List<Fade>]) -> Text {
+  names = List.filled_by(files.size, at => "{at}.txt")
+  for at, bands in files { write_listing(names[at], bands) }
+  names.join(" ")
+}
+
+// Reports on a listing of these bands.
+fn expect_rows(bands: [Fade], exit_code: u8, rows: [Str], interval_us: u32 = 50_000) {
+  titles = "  Hz  lost  cutoff s  noise dB  range dB  T60 s  basis"
+  write_listing("room.txt", bands, interval_us)
+  result = run_command("report room.txt")
+  expect result.stdout == "room.txt\n{titles}\n{rows.join("\n")}\n\n"
+  expect result.exit_code == exit_code and result.stderr.contains("damaged") == (exit_code == 1)
+}
+
+// Averages listings of these bands, with 50 ms between levels. Only the first may be damaged.
+fn expect_average(files: [List<Fade>], exit_code: u8, lines: [Str]) {
+  result = run_command("average {write_listings(files)}")
+  expect result.stdout == "average of {files.size} files\n{lines.join("\n")}\n\n"
+  expect result.exit_code == exit_code
+  expect result.stderr.contains("0.txt: damaged") == (exit_code == 1)
 }
 
 test "unpack prints every level" with scenarios {
@@ -338,35 +366,12 @@ test "a record, whole or damaged, has the same report as its listing" (
   })
 }
 
-// Returns 70 levels, which stay at 90 dB until index 9, fall by 2 dB at each index to 66 dB, and
-// then by `later_step` to the noise. Those in lost.0..lost.1 are lost.
-fn two_slopes(later_step: Int, noise: Int, lost: (Int, Int) = (0, 0)) -> List<Level?> {
-  List.filled_by(70, index => {
-    if lost.0 <= index < lost.1 { return none }
-    fall = 20 * (index - 9).clamp(0, 12) + later_step * max(index - 21, 0)
-    Level.of(max(900 - fall, noise))
-  })
-}
-
-// Reports on a listing of these bands.
-fn expect_rows(bands: [Band], exit_code: u8, rows: [Str], interval_us: u32 = 50_000) {
-  titles = "  Hz  lost  cutoff s  noise dB  range dB  T60 s  basis"
-  write_listing("room.txt", bands, interval_us)
-  result = run_command("report room.txt")
-  expect result.stdout == "room.txt\n{titles}\n{rows.join("\n")}\n\n"
-  expect result.exit_code == exit_code and result.stderr.contains("damaged") == (exit_code == 1)
-}
-
 test "a decay that a fan bends is marked" with scenarios {
-  fan: List<Level?> = [
+  fan: List<Int> = [
     761, 741, 721, 702, 683, 665, 648, 632, 618, 605, 595, 588, 582, 578, 575, 573, 572,
     543, 514, 485, 456, 429, 402, 378, 356, 338, 324, 315, 309, 305, 303, 302, 301, 301,
   ]
-  straight = two_slopes(20, 300)
-  bands = [
-    Band { hz: 500, levels: straight[..16] + fan + straight[50..] },
-    Band { hz: 1000, levels: straight },
-  ]
+  bands = [Fade { hz: 500, changes: [:replaced(16, fan)] }, Fade { hz: 1000 }]
   with_tool(() => expect_rows(bands, 0, [
     " 500     0     0.450      30.0      60.0  2.117  T30 over 0.600-1.600 s, r2 0.949, curved: T20 1.537",
     "1000     0     0.450      30.0      60.0  1.500  T30 over 0.600-1.300 s, r2 1.000",
@@ -375,10 +380,10 @@ test "a decay that a fan bends is marked" with scenarios {
 
 test "two slopes are marked if they make T30 over 10% longer" with scenarios {
   bands = [
-    Band { hz: 250, levels: two_slopes(8, 400) },
-    Band { hz: 500, levels: two_slopes(15, 400) },
-    Band { hz: 1000, levels: two_slopes(16, 400) },
-    Band { hz: 2000, levels: two_slopes(8, 500) },
+    Fade { hz: 250, later_step: 8, noise: 400 },
+    Fade { hz: 500, later_step: 15, noise: 400 },
+    Fade { hz: 1000, later_step: 16, noise: 400 },
+    Fade { hz: 2000, later_step: 8, noise: 500 },
   ]
   with_tool(() => expect_rows(bands, 0, [
     " 250     0     0.450      40.0      50.0  2.410  T30 over 0.600-1.700 s, r2 0.949, curved: T20 1.542",
@@ -389,11 +394,9 @@ test "two slopes are marked if they make T30 over 10% longer" with scenarios {
 }
 
 test "a click is fitted, and can get a band marked, until it's struck out" with scenarios {
-  var clicked = two_slopes(20, 300)
-  clicked[25] = 680
   bands = [
-    Band { hz: 500, levels: clicked },
-    Band { hz: 1000, levels: two_slopes(20, 300, lost: (25, 26)) },
+    Fade { hz: 500, changes: [:held(25, 26, 680)] },
+    Fade { hz: 1000, changes: [:lost(25, 26)] },
   ]
   with_tool(() => expect_rows(bands, 1, [
     " 500     0     0.450      30.0      60.0  1.680  T30 over 0.600-1.300 s, r2 0.917, curved: T20 1.500",
@@ -403,8 +406,8 @@ test "a click is fitted, and can get a band marked, until it's struck out" with 
 
 test "there's no mark if over a third of T20's stretch is lost" with scenarios {
   bands = [
-    Band { hz: 500, levels: two_slopes(8, 400, lost: (16, 19)) },
-    Band { hz: 1000, levels: two_slopes(8, 400, lost: (16, 20)) },
+    Fade { hz: 500, later_step: 8, noise: 400, changes: [:lost(16, 19)] },
+    Fade { hz: 1000, later_step: 8, noise: 400, changes: [:lost(16, 20)] },
   ]
   with_tool(() => expect_rows(bands, 1, [
     " 500     3     0.450      40.0      50.0  2.404  T30 over 0.600-1.700 s, r2 0.944, curved: T20 1.543",
@@ -414,8 +417,8 @@ test "there's no mark if over a third of T20's stretch is lost" with scenarios {
 
 test "a gap in a steady fall isn't taken for the noise" with scenarios {
   bands = [
-    Band { hz: 500, levels: two_slopes(20, 300, lost: (16, 36)) },
-    Band { hz: 1000, levels: two_slopes(20, 600, lost: (16, 20)) },
+    Fade { hz: 500, changes: [:lost(16, 36)] },
+    Fade { hz: 1000, noise: 600, changes: [:lost(16, 20)] },
   ]
   with_tool(() => expect_rows(bands, 1, [
     " 500    20     0.450      30.0      60.0      -  rejected: damage hides the decay",
@@ -424,11 +427,10 @@ test "a gap in a steady fall isn't taken for the noise" with scenarios {
 }
 
 test "a band that loses the end of its decay is told that damage hides the noise" with scenarios {
-  steep = List.filled_by(35, index => Level.of(max(900 - 30 * max(index - 9, 0), 300)))
   bands = [
-    Band { hz: 250, levels: two_slopes(20, 300, lost: (27, 36))[..36] },
-    Band { hz: 500, levels: two_slopes(20, 600, lost: (30, 35))[..36] },
-    Band { hz: 1000, levels: steep + [none] },
+    Fade { hz: 250, length: 36, changes: [:lost(27, 36)] },
+    Fade { hz: 500, noise: 600, length: 36, changes: [:lost(30, 35)] },
+    Fade { hz: 1000, step: 30, length: 36, changes: [:lost(35, 36)] },
   ]
   with_tool(() => expect_rows(bands, 1, [
     " 250     9         -         -         -      -  rejected: damage hides the noise",
@@ -507,57 +509,12 @@ test "average names the first file that differs, unless any is refused" with sce
   })
 }
 
-// A band that's steady until index `cutoff`, and then falls by `step` at each index to the noise.
-data Fade {
-  hz: u16,
-  steady: Int = 900,
-  cutoff: Int = 9,
-  step: Int = 20,
-  noise: Int = 300,
-  length: Size = 70,
-}
-
-fn Fade.band(self) -> Band {
-  levels = List.filled_by(@length, index => {
-    Level.of(max(@steady - @step * max(index - @cutoff, 0), @noise))
-  })
-
-  Band { hz: @hz, levels }
-}
-
-// Returns the band with its levels in from..to replaced.
-fn Fade.band_with(self, from: Int, to: Int, replacement: Level?) -> Band {
-  var band = @band()
-  for index in from..to { band.levels[index] = replacement }
-  band
-}
-
-// Returns the band with most of its decay 4 dB too high and too low by turns.
-fn Fade.ragged_band(self) -> Band {
-  var band = @band()
-  for index in @cutoff + 3..@cutoff + 25 {
-    if edit band.levels[index] is some(level) {
-      level += if index % 2 == 0 { 40 } else { -40 }
-    }
-  }
-
-  band
-}
-
-// Averages listings of these bands, with 50 ms between levels. Only the first may be damaged.
-fn expect_average(files: [List<Band>], exit_code: u8, lines: [Str]) {
-  result = run_command("average {write_listings(files)}")
-  expect result.stdout == "average of {files.size} files\n{lines.join("\n")}\n\n"
-  expect result.exit_code == exit_code
-  expect result.stderr.contains("0.txt: damaged") == (exit_code == 1)
-}
-
 test "files may differ in length, loudness and cutoff" with scenarios {
-  files: List<List<Band>> = [
-    [Fade { hz: 500 }.band(), Fade { hz: 1000 }.band()],
+  files: List<List<Fade>> = [
+    [Fade { hz: 500 }, Fade { hz: 1000 }],
     [
-      Fade { hz: 500, steady: 840, cutoff: 15, noise: 240, length: 80 }.band(),
-      Fade { hz: 1000, cutoff: 15, step: 16, length: 80 }.band(),
+      Fade { hz: 500, steady: 840, cutoff: 15, noise: 240, length: 80 },
+      Fade { hz: 1000, cutoff: 15, step: 16, length: 80 },
     ],
   ]
   with_tool(() => expect_average(files, 0, [
@@ -568,12 +525,12 @@ test "files may differ in length, loudness and cutoff" with scenarios {
 }
 
 test "ragged curves get an estimate together, and each file's bands move as one" with scenarios {
-  files: List<List<Band>> = [
-    [Fade { hz: 100 }.ragged_band(), Fade { hz: 500 }.band(), Fade { hz: 1000 }.band()],
+  files: List<List<Fade>> = [
+    [Fade { hz: 100, changes: [:ragged(12, 34)] }, Fade { hz: 500 }, Fade { hz: 1000 }],
     [
-      Fade { hz: 100, cutoff: 12 }.ragged_band(),
-      Fade { hz: 500, cutoff: 12 }.band(),
-      Fade { hz: 1000, cutoff: 14 }.band(),
+      Fade { hz: 100, cutoff: 12, changes: [:ragged(15, 37)] },
+      Fade { hz: 500, cutoff: 12 },
+      Fade { hz: 1000, cutoff: 14 },
     ],
   ]
   with_tool(() => expect_average(files, 0, [
@@ -584,7 +541,7 @@ test "ragged curves get an estimate together, and each file's bands move as one"
   ]))
 }
 
-fn weak_files() -> List<List<Band>> {
+fn weak_files() -> List<List<Fade>> {
   [
     [Fade { hz: 125, noise: 600 }, Fade { hz: 250, noise: 600 }, Fade { hz: 500 }],
     [
@@ -593,7 +550,7 @@ fn weak_files() -> List<List<Band>> {
       Fade { hz: 500, noise: 600 },
     ],
     [Fade { hz: 125, noise: 560 }, Fade { hz: 250, noise: 600 }, Fade { hz: 500, noise: 500 }],
-  ].map(fades => fades.map(fade => fade.band()))
+  ]
 }
 
 test "a band with no usable curve is still reported" with scenarios {
@@ -605,13 +562,13 @@ test "a band with no usable curve is still reported" with scenarios {
   ]))
 }
 
-fn files_with_gaps() -> List<List<Band>> {
+fn files_with_gaps() -> List<List<Fade>> {
   [
     [
-      Fade { hz: 500, steady: 960 }.band_with(16, 19, none),
-      Fade { hz: 1000, step: 16 }.band_with(8, 11, none),
+      Fade { hz: 500, steady: 960, changes: [:lost(16, 19)] },
+      Fade { hz: 1000, step: 16, changes: [:lost(8, 11)] },
     ],
-    [Fade { hz: 500, cutoff: 11 }.band(), Fade { hz: 1000, cutoff: 11 }.band()],
+    [Fade { hz: 500, cutoff: 11 }, Fade { hz: 1000, cutoff: 11 }],
   ]
 }
 
@@ -624,9 +581,9 @@ test "a mean has the gaps of just the curves that it uses" with scenarios {
 }
 
 test "a mean can be curved, and padding lends it no range" with scenarios {
-  files: List<List<Band>> = [
-    [Fade { hz: 250, step: 30 }.band(), Fade { hz: 500, noise: 500 }.band_with(50, 70, 0)],
-    [Fade { hz: 250, steady: 700, step: 10 }.band(), Fade { hz: 500 }.band()],
+  files: List<List<Fade>> = [
+    [Fade { hz: 250, step: 30 }, Fade { hz: 500, noise: 500, changes: [:held(50, 70, 0)] }],
+    [Fade { hz: 250, steady: 700, step: 10 }, Fade { hz: 500 }],
   ]
   with_tool(() => expect_average(files, 0, [
     " Hz  used  lost  cutoff s  noise dB  range dB  T60 s  spread s  basis",
@@ -635,21 +592,17 @@ test "a mean can be curved, and padding lends it no range" with scenarios {
   ]))
 }
 
-fn write_listing(name: Str, bands: [Band], interval_us: u32 = 50_000) {
-  write_file(name, list_levels(Record { interval_us, bands, skipped_bytes: 0 }))
-}
-
 fn write_longer_listing(name: Str) {
   write_listing(name, [
-    Fade { hz: 500, steady: 840, cutoff: 15, noise: 240, length: 80 }.band(),
-    Fade { hz: 1000, cutoff: 15, step: 16, length: 80 }.band(),
+    Fade { hz: 500, steady: 840, cutoff: 15, noise: 240, length: 80 },
+    Fade { hz: 1000, cutoff: 15, step: 16, length: 80 },
   ])
 }
 
 test "a sheet has one header and then each file's bands, wherever --csv comes" with scenarios {
   arguments = each("--csv b.txt a.txt", "b.txt --csv a.txt", "b.txt a.txt --csv")
   with_tool(() => {
-    write_listing("a.txt", [Fade { hz: 500 }.band(), Fade { hz: 1000 }.band()])
+    write_listing("a.txt", [Fade { hz: 500 }, Fade { hz: 1000 }])
     write_longer_listing("b.txt")
     expect run_command("report {arguments}") == CommandResult {
       stdout: """
@@ -667,11 +620,11 @@ test "a sheet has one header and then each file's bands, wherever --csv comes" w
 test "a sheet gives a rejected band its reason and no time" with scenarios {
   with_tool(() => {
     fades = [Fade { hz: 125, noise: 600 }, Fade { hz: 250, noise: 600 }, Fade { hz: 500 }]
-    write_listing("a.txt", fades.map(fade => fade.band()))
+    write_listing("a.txt", fades)
     write_listing("cut.txt", [
-      Fade { hz: 250, length: 36 }.band_with(27, 36, none),
-      Fade { hz: 500, noise: 600, length: 36 }.band_with(30, 35, none),
-      Fade { hz: 1000, step: 30, length: 36 }.band_with(35, 36, none),
+      Fade { hz: 250, length: 36, changes: [:lost(27, 36)] },
+      Fade { hz: 500, noise: 600, length: 36, changes: [:lost(30, 35)] },
+      Fade { hz: 1000, step: 30, length: 36, changes: [:lost(35, 36)] },
     ])
     expect run_command("report a.txt --csv cut.txt") == CommandResult {
       exit_code: 1,
@@ -693,9 +646,9 @@ test "a sheet gives a rejected band its reason and no time" with scenarios {
 test "a sheet marks a curved decay in its note" with scenarios {
   with_tool(() => {
     write_listing("room", [
-      Band { hz: 500, levels: two_slopes(15, 400) },
-      Band { hz: 1000, levels: two_slopes(16, 400) },
-      Band { hz: 2000, levels: two_slopes(8, 500) },
+      Fade { hz: 500, later_step: 15, noise: 400 },
+      Fade { hz: 1000, later_step: 16, noise: 400 },
+      Fade { hz: 2000, later_step: 8, noise: 500 },
     ])
     expect run_command("report --csv room") == CommandResult {
       stdout: """
@@ -711,7 +664,7 @@ test "a sheet marks a curved decay in its note" with scenarios {
 
 test "a sheet quotes a name with a comma or a double quote" with scenarios {
   with_tool(() => {
-    write_listing("hall, left.txt", [Fade { hz: 500 }.band(), Fade { hz: 1000 }.band()])
+    write_listing("hall, left.txt", [Fade { hz: 500 }, Fade { hz: 1000 }])
     write_longer_listing(`6" foam.txt`)
     write_file("seat 2.txt", tiny_listing)
     expect run_command(`report 'hall, left.txt' '6" foam.txt' 'seat 2.txt' --csv`)
@@ -774,13 +727,6 @@ test "a sheet's header waits for the first band" with scenarios {
   })
 }
 
-// Returns the names of listings of these bands.
-fn write_listings(files: [List<Band>]) -> Text {
-  names = List.filled_by(files.size, at => "{at}.txt")
-  for at, bands in files { write_listing(names[at], bands) }
-  names.join(" ")
-}
-
 test "an average's sheet has no figures for a band with no usable curve" with scenarios {
   with_tool(() => {
     expect run_command("average --csv {write_listings(weak_files())}") == CommandResult {
@@ -812,8 +758,8 @@ test "an average's sheet counts the mean's gaps, and has no spread for one curve
 
 test "an average's sheet marks a curved mean in its note" with scenarios {
   with_tool(() => {
-    write_listing("fast", [Fade { hz: 250, step: 30 }.band()])
-    write_listing("slow", [Fade { hz: 250, steady: 700, step: 10 }.band()])
+    write_listing("fast", [Fade { hz: 250, step: 30 }])
+    write_listing("slow", [Fade { hz: 250, steady: 700, step: 10 }])
     expect run_command("average fast --csv slow") == CommandResult {
       stdout: """
         hz,used,lost,t60_s,spread_s,method,note
@@ -825,7 +771,7 @@ test "an average's sheet marks a curved mean in its note" with scenarios {
 }
 
 test "files that differ get no sheet, and no header" with scenarios {
-  bands = [Fade { hz: 500 }.band(), Fade { hz: 1000 }.band()]
+  bands = [Fade { hz: 500 }, Fade { hz: 1000 }]
   with_tool(() => {
     write_listing("a.txt", bands)
     write_listing("swapped.txt", bands.reversed())
@@ -858,19 +804,14 @@ test "the help shows --csv, except for unpack" with scenarios {
 }
 
 // At 10 ms a level, this source runs for 2 s, and peaks near its start.
-fn long_source(hz: u16, step: Int, length: Size = 450) -> Band {
-  Fade { hz, cutoff: 200, step, length }.band_with(20, 23, 902)
-}
-
-fn overwritten(take band: Band, from: Size, levels: [Int]) -> Band {
-  for at, level in levels { band.levels[from + at] = Level(level) }
-  band
+fn long_source(hz: u16, step: Int, changes: [Change]) -> Fade {
+  Fade { hz, cutoff: 200, step, length: 450, changes: [Change.held(20, 23, 902)] + changes }
 }
 
 test "a dropout isn't measured in place of the room" with scenarios {
   bands = [
-    overwritten(long_source(500, 4), 100, List.filled_by(20, at => 878 - 22 * at)),
-    overwritten(long_source(1000, 5), 115, [300, 300, 300]),
+    long_source(500, 4, [:replaced(100, List.filled_by(20, at => 878 - 22 * at))]),
+    long_source(1000, 5, [:held(115, 118, 300)]),
   ]
   with_tool(() => {
     write_listing("mute.txt", bands, interval_us: 10_000)
@@ -886,8 +827,9 @@ test "a dropout isn't measured in place of the room" with scenarios {
 }
 
 test "a dropout in one file of twelve doesn't move their average" with scenarios {
-  whole = [long_source(500, 4), long_source(1000, 5)]
-  broken = whole.map(band => overwritten(band, 160, [300, 300, 300]))
+  dropout = Change.held(160, 163, 300)
+  whole = [long_source(500, 4, []), long_source(1000, 5, [])]
+  broken = [long_source(500, 4, [dropout]), long_source(1000, 5, [dropout])]
   with_tool(() => {
     write_listing("a.txt", whole, interval_us: 10_000)
     write_listing("b.txt", broken, interval_us: 10_000)
@@ -903,8 +845,8 @@ test "a dropout in one file of twelve doesn't move their average" with scenarios
 }
 
 test "a knock isn't measured in place of the source" with scenarios {
-  knock = List.filled_by(33, at => 980 - 22 * max(at - 2, 0))
-  band = overwritten(long_source(1000, 4, length: 600), 450, knock)
+  knock = burst(on: 450, off: 452, steady: 980, step: 22)
+  band = Fade { ..long_source(1000, 4, [knock]), length: 600 }
   with_tool(
     () => expect_rows(
       [band],
@@ -916,10 +858,10 @@ test "a knock isn't measured in place of the source" with scenarios {
 }
 
 test "a lone bang is measured, and so is the louder of two long bursts" with scenarios {
-  softer = List.filled_by(211, at => 850 - 5 * max(at - 100, 0))
+  softer = burst(on: 350, off: 450, steady: 850, step: 5)
   bands = [
-    Fade { hz: 500, cutoff: 54, step: 4, length: 700 }.band_with(0, 50, 300),
-    overwritten(Fade { hz: 1000, cutoff: 100, step: 4, length: 700 }.band(), 350, softer),
+    Fade { hz: 500, cutoff: 54, step: 4, length: 700, changes: [:held(0, 50, 300)] },
+    Fade { hz: 1000, cutoff: 100, step: 4, length: 700, changes: [softer] },
   ]
   with_tool(
     () => expect_rows(
@@ -935,7 +877,7 @@ test "a lone bang is measured, and so is the louder of two long bursts" with sce
 }
 
 test "a band that lost only the first half of its source keeps its time" with scenarios {
-  band = Fade { hz: 1000, cutoff: 200, step: 4, length: 600 }.band_with(0, 100, none)
+  band = Fade { hz: 1000, cutoff: 200, step: 4, length: 600, changes: [:lost(0, 100)] }
   with_tool(
     () => expect_rows(
       [band],
