@@ -77,6 +77,21 @@ test "average names the first file that differs, unless any is refused" with sce
   })
 }
 
+test "files that differ only in their interval get no table" with scenarios {
+  bands = [
+    Fade { hz: 500, later_step: 10, noise: 400 },
+    Fade { hz: 1000, later_step: 18, noise: 400 },
+  ]
+  with_tool(() => {
+    write_listing("bent.txt", bands)
+    write_listing("quick.txt", bands, interval_us: 25_000)
+    expect run_command("average bent.txt quick.txt") == CommandResult {
+      exit_code: 2,
+      stderr: "decay: quick.txt: its interval differs from the first file's\n",
+    }
+  })
+}
+
 test "files may differ in length, loudness and cutoff" with scenarios {
   files: List<List<Fade>> = [
     [Fade { hz: 500 }, Fade { hz: 1000 }],

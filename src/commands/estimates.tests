@@ -4,6 +4,27 @@ import /src/main { with_tool }
 import ./fades { Fade }
 import ./files { expect_rows }
 
+test "a band's range decides its method, or why it has no time" with scenarios {
+  bands = [
+    Fade { hz: 125, noise: 450 },
+    Fade { hz: 250, noise: 451 },
+    Fade { hz: 500, noise: 550 },
+    Fade { hz: 1000, noise: 551 },
+    Fade { hz: 2000, noise: 600, changes: [:held(50, 70, 0)] },
+    Fade { hz: 4000, steady: 400, step: 0 },
+    Fade { hz: 8000, step: 75 },
+  ]
+  with_tool(() => expect_rows(bands, 0, [
+    " 125     0     0.450      45.0      45.0  1.500  T30 over 0.600-1.300 s, r2 1.000",
+    " 250     0     0.450      45.1      44.9  1.500  T20 over 0.600-1.050 s, r2 1.000",
+    " 500     0     0.450      55.0      35.0  1.500  T20 over 0.600-1.050 s, r2 1.000",
+    "1000     0     0.450      55.1      34.9      -  rejected: less than 35 dB above the noise",
+    "2000     0     0.450      60.0      30.0      -  rejected: less than 35 dB above the noise",
+    "4000     0         -      40.0         -      -  rejected: no decay stands out from the noise",
+    "8000     0     0.450      30.0      60.0      -  rejected: too few levels in the decay",
+  ]))
+}
+
 test "a decay that a fan bends is marked" with scenarios {
   fan: List<Int> = [
     761, 741, 721, 702, 683, 665, 648, 632, 618, 605, 595, 588, 582, 578, 575, 573, 572,
@@ -74,5 +95,17 @@ test "a band that loses the end of its decay is told that damage hides the noise
     " 250     9         -         -         -      -  rejected: damage hides the noise",
     " 500     5     0.450      60.0      30.0      -  rejected: less than 35 dB above the noise",
     "1000     1     0.450      30.0      60.0  1.000  T30 over 0.550-1.000 s, r2 1.000",
+  ]))
+}
+
+// This is a known limit. The second band's last two levels differ, so they aren't padding.
+test "one level after a gap at the end can count as padding, and cost a band range" with scenarios {
+  bands = [
+    Fade { hz: 500, length: 42, changes: [:lost(33, 41)] },
+    Fade { hz: 1000, length: 42, changes: [:lost(33, 40), :held(40, 41, 301)] },
+  ]
+  with_tool(() => expect_rows(bands, 1, [
+    " 500     8     0.450      47.6      42.4  1.500  T20 over 0.600-1.050 s, r2 1.000",
+    "1000     7     0.450      42.2      47.8  1.500  T30 over 0.600-1.300 s, r2 1.000",
   ]))
 }

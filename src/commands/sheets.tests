@@ -74,6 +74,32 @@ test "a sheet marks a curved decay in its note" with scenarios {
   })
 }
 
+test "a file that's averaged with itself keeps its times and its mark" with scenarios {
+  with_tool(() => {
+    write_listing("bent.txt", [
+      Fade { hz: 500, later_step: 10, noise: 400 },
+      Fade { hz: 1000, later_step: 18, noise: 400 },
+    ])
+    expect run_command("report --csv bent.txt") == CommandResult {
+      stdout: """
+        file,hz,lost,t60_s,method,note
+        bent.txt,500,0,2.051,T30,curved: T20 1.500
+        bent.txt,1000,0,1.556,T30,
+
+        """,
+    }
+
+    expect run_command("average --csv bent.txt bent.txt") == CommandResult {
+      stdout: """
+        hz,used,lost,t60_s,spread_s,method,note
+        500,2,0,2.051,0.000,T30,curved: T20 1.500
+        1000,2,0,1.556,0.000,T30,
+
+        """,
+    }
+  })
+}
+
 test "a sheet quotes a name with a comma or a double quote" with scenarios {
   with_tool(() => {
     write_listing("hall, left.txt", [Fade { hz: 500 }, Fade { hz: 1000 }])

@@ -45,6 +45,33 @@ test "a dropout in one file of twelve doesn't move their average" with scenarios
   })
 }
 
+// The first sound has faded at 26, and half a second is 10 levels.
+test "a sound has come back only if it's within 5 dB, in under half a second" with scenarios {
+  first = Fade { hz: 250, cutoff: 19, step: 40, length: 130 }
+  bands = [
+    Fade { ..first, changes: [burst(on: 35, off: 64, steady: 880, step: 20)] },
+    Fade { ..first, hz: 500, changes: [burst(on: 36, off: 65, steady: 880, step: 20)] },
+    Fade { ..first, hz: 1000, changes: [burst(on: 35, off: 64, steady: 849, step: 20)] },
+  ]
+  with_tool(() => expect_rows(bands, 0, [
+    " 250     0     3.200      30.0      58.0  1.500  T30 over 3.350-4.050 s, r2 1.000",
+    " 500     0     0.950      30.0      60.0  0.750  T30 over 1.050-1.350 s, r2 1.000",
+    "1000     0     0.950      30.0      60.0  0.750  T30 over 1.050-1.350 s, r2 1.000",
+  ]))
+}
+
+test "a louder sound that's on for a quarter of a second isn't a knock" with scenarios {
+  source = Fade { hz: 500, cutoff: 19, length: 120 }
+  bands = [
+    Fade { ..source, changes: [burst(on: 70, off: 74, steady: 980, step: 40)] },
+    Fade { ..source, hz: 1000, changes: [burst(on: 70, off: 75, steady: 980, step: 40)] },
+  ]
+  with_tool(() => expect_rows(bands, 0, [
+    " 500     0     0.950      30.0      60.0  1.500  T30 over 1.100-1.800 s, r2 1.000",
+    "1000     0     3.750      30.0      68.0  0.750  T30 over 3.850-4.150 s, r2 1.000",
+  ]))
+}
+
 test "a knock isn't measured in place of the source" with scenarios {
   knock = burst(on: 450, off: 452, steady: 980, step: 22)
   band = Fade { ..long_source(1000, 4, [knock]), length: 600 }
@@ -87,4 +114,15 @@ test "a band that lost only the first half of its source keeps its time" with sc
       interval_us: 10_000,
     )
   )
+}
+
+test "half a second of a source has to survive a gap" with scenarios {
+  bands = [
+    Fade { hz: 500, cutoff: 30, length: 90, changes: [:lost(0, 20)] },
+    Fade { hz: 1000, cutoff: 30, length: 90, changes: [:lost(0, 21)] },
+  ]
+  with_tool(() => expect_rows(bands, 1, [
+    " 500    20     1.500      30.0      60.0  1.500  T30 over 1.650-2.350 s, r2 1.000",
+    "1000    21         -      30.0         -      -  rejected: damage may hide the cutoff",
+  ]))
 }

@@ -1,6 +1,7 @@
 // What `unpack` prints, and what it counts as damage.
 import server/scenarios { CommandResult, run_command, write_file }
 import /src/main { with_tool }
+import /src/old_packer { OldPacker }
 import ./files { small_file }
 
 test "unpack prints every level" with scenarios {
@@ -43,6 +44,17 @@ test "a missing run is damage, even though no byte is skipped" with scenarios {
       exit_code: 1,
       stdout: "interval_us 5000\nhz 500 1000\n900 ?\n897 ?\n893 ?\n",
       stderr: "decay: cut: damaged, with 3 levels lost and 0 bytes skipped\n",
+    }
+  })
+}
+
+test "a header alone has lost every level" with scenarios {
+  with_tool(() => {
+    write_file("stub", OldPacker.pack(10_000, [125, 8000], List.filled(22, i16(0)))[..19])
+    expect run_command("unpack stub") == CommandResult {
+      exit_code: 1,
+      stdout: "interval_us 10000\nhz 125 8000\n" + "? ?\n".repeat(11),
+      stderr: "decay: stub: damaged, with 22 levels lost and 0 bytes skipped\n",
     }
   })
 }
