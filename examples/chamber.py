@@ -1,5 +1,5 @@
 """Does as hall.py does, for some third-octave bands of a reverberation chamber."""
-from hall import print_measurement
+from hall import print_measurement, seed_argument
 
 # Hz, seconds to fade by 60 dB, steady level in dB, noise in dB
 BANDS = [
@@ -10,4 +10,10 @@ BANDS = [
     (800, 1.8, 88, 26),
 ]
 
-print_measurement(BANDS, octaves_per_band=1 / 3)
+
+def print_listing(seed):
+    print_measurement(BANDS, octaves_per_band=1 / 3, seed=seed)
+
+
+if __name__ == "__main__":
+    print_listing(seed_argument())

@@ -33,14 +33,22 @@ def curve(hz, seconds, steady_db, noise_db, relative_width):
         yield round(100 * math.log10(meter))
 
 
-def print_measurement(bands, octaves_per_band):
+def print_measurement(bands, octaves_per_band, seed):
     relative_width = 2 ** (octaves_per_band / 2) - 2 ** (-octaves_per_band / 2)
-    random.seed(int(sys.argv[1]) if len(sys.argv) > 1 else 0)
+    random.seed(seed)
     print("interval_us", round(INTERVAL * 1e6))
     print("hz", *(band[0] for band in bands))
     for row in zip(*(curve(*band, relative_width) for band in bands)):
         print(*row)
 
 
+def print_listing(seed):
+    print_measurement(BANDS, octaves_per_band=1, seed=seed)
+
+
+def seed_argument():
+    return int(sys.argv[1]) if len(sys.argv) > 1 else 0
+
+
 if __name__ == "__main__":
-    print_measurement(BANDS, octaves_per_band=1)
+    print_listing(seed_argument())

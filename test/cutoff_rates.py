@@ -3,42 +3,13 @@
 
 The source always stops at 2.0 s. README.md quotes some of the counts that this prints.
 """
-import collections
-import contextlib
-import os
 import pathlib
-import runpy
-import subprocess
-import sys
 
-EXAMPLES = pathlib.Path(__file__).resolve().parent.parent / "examples"
-sys.dont_write_bytecode = True
-sys.path.append(str(EXAMPLES))
-import hall
-
-Row = collections.namedtuple("Row", "hz lost cutoff noise range seconds")
-failures = []
-
-
-def check(kind, outcomes, most):
-    print(f"{kind}: {sum(outcomes)} of {len(outcomes)}")
-    if not outcomes or sum(outcomes) > most:
-        failures.append(kind)
-
-
-def simulate(count, print_listing):
-    """Writes measurements 1 to `count`, and returns their names."""
-    names = [f"{seed}.txt" for seed in range(1, count + 1)]
-    for seed, name in enumerate(names, 1):
-        sys.argv[1:] = [str(seed)]
-        with open(name, "w") as listing, contextlib.redirect_stdout(listing):
-            print_listing()
-
-    return names
+from rates import average, chamber, check, finish, hall, report, simulate
 
 
 def third_octave(*band):
-    return lambda: hall.print_measurement([band], octaves_per_band=1 / 3)
+    return lambda seed: hall.print_measurement([band], octaves_per_band=1 / 3, seed=seed)
 
 
 def with_dropout(name, start, length, lowered):
@@ -52,32 +23,21 @@ def with_dropout(name, start, length, lowered):
     return copy
 
 
-def figures(command, names, columns):
-    """Returns the first cells of each band's row, with None for an empty one."""
-    table = subprocess.check_output([os.environ["PROGRAM"], command, *names], text=True)
-    rows = [line.split()[:columns] for line in table.splitlines() if line]
-    return [[None if cell == "-" else float(cell) for cell in row] for row in rows if row[0].isdigit()]
-
-
-def report(names):
-    return [Row(*cells) for cells in figures("report", names, 6)]
-
-
 def average_times(names):
-    return [cells[-1] for cells in figures("average", names, 7)]
+    return [row.seconds for row in average(names)]
 
 
 def is_off(seconds, truth, share):
     return seconds is None or abs(seconds / truth - 1) > share
 
 
-chamber = simulate(400, lambda: runpy.run_path(str(EXAMPLES / "chamber.py")))
-cutoffs = [row.cutoff for row in report(chamber) if row.hz == 50]
+chambers = simulate(400, chamber.print_listing)
+cutoffs = [row.cutoff for row in report(chambers) if row.hz == 50]
 check("50 Hz cutoffs before 1.5 s", [cutoff < 1.5 for cutoff in cutoffs], most=8)
 check("50 Hz cutoffs after 2.5 s", [cutoff > 2.5 for cutoff in cutoffs], most=8)
 
 # README.md's twelve, with 30 ms at 30 dB in each file in turn, and at each of 30 moments.
-twelve = chamber[:12]
+twelve = chambers[:12]
 whole = average_times(twelve)
 moved = []
 for name in twelve:
@@ -89,7 +49,7 @@ for name in twelve:
 check("averages that a dropout moves by over 10%", moved, most=0)
 
 # Muted for 0.2 s, in which its levels fall at the pace of its meter.
-halls = simulate(100, lambda: hall.print_measurement(hall.BANDS, octaves_per_band=1))
+halls = simulate(100, hall.print_listing)
 muted = report([with_dropout(name, 148, 20, lambda level, elapsed: level - 22 * elapsed) for name in halls])
 truths = {hz: seconds for hz, seconds, *_ in hall.BANDS}
 wrong = [is_off(row.seconds, truths[row.hz], 0.2) for row in muted if row.hz >= 500]
@@ -103,4 +63,4 @@ weak = report(simulate(5000, third_octave(50, 2.6, 88, 60)))
 check("weak bands with a time", [row.seconds is not None for row in weak], most=0)
 check("weak bands that show enough range", [row.range >= 35 for row in weak], most=10)
 
-assert not failures, failures
+finish()

@@ -76,7 +76,7 @@ END
 
 # simulate BAND SEED prints one third-octave band, given as in chamber.py. Its source stops at 2.0 s.
 simulate() {
-  PYTHONPATH="$project/examples" python3 -Bc "import hall; hall.print_measurement([$1], 1 / 3)" "$2"
+  PYTHONPATH="$project/examples" python3 -Bc "import hall; hall.print_measurement([$1], 1 / 3, $2)"
 }
 
 # A trough while the source is on isn't its decay, and a crest isn't its steady level.

@@ -4,44 +4,23 @@
 The levels can't always tell a waver from noise, so each kind of band has a limit on its count.
 README.md quotes some of the counts that this prints.
 """
-import contextlib
 import math
-import os
-import pathlib
 import random
-import runpy
-import subprocess
-import sys
 
-EXAMPLES = pathlib.Path(__file__).resolve().parent.parent / "examples"
+from rates import chamber, check, finish, report, simulate
+
 INTERVAL = 0.01
 SOURCE_OFF = 2.0
 THIRD_OCTAVE = 2 ** (1 / 6) - 2 ** (-1 / 6)
-failures = []
 
 
-def check(kind, print_listing, least=0, most=400):
+def check_range(kind, print_listing, **limits):
     """Reports on 400 listings, and checks how many have too little range in each band."""
-    names = [f"{seed}.txt" for seed in range(1, 401)]
-    for seed, name in enumerate(names, 1):
-        with open(name, "w") as listing, contextlib.redirect_stdout(listing):
-            print_listing(seed)
-
-    report = subprocess.check_output([os.environ["PROGRAM"], "report", *names], text=True)
-    counts = {}
-    for row in report.splitlines():
-        hz = row.strip().partition(" ")[0]
-        if hz.isdigit():
-            counts[hz] = counts.get(hz, 0) + row.endswith("less than 35 dB above the noise")
-
-    print(kind, counts)
-    if not least <= min(counts.values()) <= max(counts.values()) <= most:
-        failures.append(kind)
-
-
-def chamber(seed):
-    sys.argv[1:] = [str(seed)]
-    runpy.run_path(str(EXAMPLES / "chamber.py"))
+    rows = report(simulate(400, print_listing))
+    assert rows, kind
+    for hz in sorted({row.hz for row in rows}):
+        outcomes = [row.basis == "rejected: less than 35 dB above the noise" for row in rows if row.hz == hz]
+        check(f"{kind}, at {hz:g} Hz", outcomes, **limits)
 
 
 def band(hz, seconds=2.4, meter_seconds=0.02, fan_db=None, fan_seconds=0, ending_seconds=2):
@@ -69,16 +48,13 @@ def band(hz, seconds=2.4, meter_seconds=0.02, fan_db=None, fan_seconds=0, ending
     return print_listing
 
 
-sys.dont_write_bytecode = True
-sys.path.append(str(EXAMPLES))
-
 # These have over 50 dB of range.
-check("the chamber", chamber, most=8)
-check("a slower room", band(50, seconds=5), most=8)
-check("a slower meter", band(50, meter_seconds=0.04), most=8)
-check("no smoothing", band(250, meter_seconds=0), most=8)
-check("a long ending", band(50, ending_seconds=20), most=8)
-check("a faster room", band(50, seconds=1.5), most=20)  # One waver is more of so short a decay.
+check_range("the chamber", chamber.print_listing, most=8)
+check_range("a slower room", band(50, seconds=5), most=8)
+check_range("a slower meter", band(50, meter_seconds=0.04), most=8)
+check_range("no smoothing", band(250, meter_seconds=0), most=8)
+check_range("a long ending", band(50, ending_seconds=20), most=8)
+check_range("a faster room", band(50, seconds=1.5), most=20)  # One waver is more of so short a decay.
 
 # These have 28 dB. A fan that soon stops looks like a waver, so fewer of those are caught.
 LEAST_CAUGHT = {
@@ -88,7 +64,7 @@ LEAST_CAUGHT = {
 }
 for hz, counts in LEAST_CAUGHT.items():
     for fan_seconds, least in counts.items():
-        check(f"a fan for {fan_seconds} s", band(hz, fan_db=62, fan_seconds=fan_seconds), least)
+        check_range(f"a fan for {fan_seconds} s", band(hz, fan_db=62, fan_seconds=fan_seconds), least=least)
 
-check("a fan and a long ending", band(50, fan_db=62, fan_seconds=2, ending_seconds=20), least=330)
-assert not failures, failures
+check_range("a fan and a long ending", band(50, fan_db=62, fan_seconds=2, ending_seconds=20), least=330)
+finish()
