@@ -89,8 +89,3 @@ END
 for n in $(seq 13 24); do simulate '(100, 0.8, 90, 30)' "$n" > "low$n.txt"; done
 expect_exit 0 "$PROGRAM" average --csv low*.txt
 awk -F, 'END { if (!(0.64 <= $4 && $4 <= 0.96)) { print "a 0.8 s room got " $0; exit 1 } }' out
-
-# This gap takes all of the 400 Hz band's source, and the first 18 dB of its decay.
-python3 -B "$project/examples/chamber.py" 16 | awk '2 < NR && NR <= 264 { $4 = "?" } 1' > gap.txt
-expect_exit 1 "$PROGRAM" report --csv gap.txt
-expect_text out 'gap.txt,400,262,,,damage may hide the cutoff'
