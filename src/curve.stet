@@ -30,6 +30,7 @@ pub fn surviving_points(levels: [Level?]) -> List<Point> {
 
   survivors = levels.filter_map(level => level)
   var points = List<Point>()
+  points.reserve(survivors.size)
   for index, entry in levels {
     level = entry else continue
     points.push(Point { index, level, smoothed: median(five_around(survivors, points.size)) })

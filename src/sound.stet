@@ -123,7 +123,7 @@ fn measure(track: Track, guess: Guess) -> Sound? {
 
   // The steady level comes from every part, since one part of an uneven sound may be just a crest.
   (onset, earlier) = earlier_parts(track, risen, guess.level)
-  levels = (track.span(built_up, corner) + earlier).map(point => without_outlier(point).level)
+  levels = track.span(built_up, corner).map(heard_level) + earlier
   steady_level = median(levels)
   scatter = median(levels.map(level => Int(level - steady_level).abs()))
 
@@ -132,16 +132,19 @@ fn measure(track: Track, guess: Guess) -> Sound? {
   Sound { onset, corner, faded, steady_level, scatter, on_us: intervals_on * track.interval_us }
 }
 
+fn heard_level(point: Point) -> Level { without_outlier(point).level }
+
 // Follows a sound at `level` back through its breaks, from the part that starts at `risen`. Returns
-// where its first part starts, and the points of the parts before `risen`.
-fn earlier_parts(track: Track, risen: Position, level: Int) -> (Position, List<Point>) {
-  var first = risen, points = List<Point>()
+// where its first part starts, and the levels of the parts before `risen`.
+fn earlier_parts(track: Track, risen: Position, level: Int) -> (Position, List<Level>) {
+  quiet = track.quiet_level(level)
+  var first = risen, heard = List<Level>()
   while track.left_off(first, level) is some(last) {
-    first = track.last_rise(last, track.quiet_level(level))
-    points.extend(track.span(first, last))
+    first = track.last_rise(last, quiet)
+    for point in track.span(first, last) { heard.push(heard_level(point)) }
   }
 
-  (first, points)
+  (first, heard)
 }
 
 // The peak may be a bump on the steady level, so the build-up ends at the usual level before it.
